@@ -1,0 +1,41 @@
+# Notes
+
+## Open questions
+The spec doesn't settle these. Each says what the program does until the owner decides.
+
+- **Which entries are best when some clash?** The order of the file is taken as the teacher's order
+  of preference. A festival higher in her list wins, even if it costs two lower ones. A film gets
+  one category at each festival: the first that it's eligible for and that clashes with no entry
+  already chosen.
+- **When does a premiere condition end?** After the festival's last day, since nobody knows which
+  day the film will be shown. So a showing on that day spoils it, and two festivals that overlap
+  can each spoil the other.
+- **Does a screening "in England" count in London?** No, since London doesn't contain England. It
+  may have been in London all the same, so the report asks for a more exact place.
+- **Where does a posting count if it's limited to some regions?** In every area that shares a
+  listed place with one of them. A posting for the UK counts in London and in Europe.
+- **Whose age counts?** Every maker's, unless the category goes by the oldest maker.
+- **When is someone born on 29 February a year older?** On 1 March, in a year with no leap day.
+
+## Rules that must always hold
+1. A public screening counts in every region that contains its location, an unrestricted online
+   posting counts everywhere, and a private showing counts nowhere.
+2. A child's age is the age on that festival's own reference date.
+3. I'm told that a film is eligible for a category exactly when it meets all of its rules: running
+   time, ages, adults' jobs and premiere conditions.
+4. I'm warned of every planned showing or festival that would spoil a category the film could enter.
+5. A recommended set of entries never contains two that disqualify each other, and no festival is
+   left out without a reason.
+6. If I hold a showing back for as long as I'm told, it spoils no recommended entry, and I'm never
+   told to wait longer than I need to.
+7. A misspelled place, job or rule is refused, and never makes a film look eligible.
+
+## Other rules
+- A past showing counts whatever its date, even one that's after the festival.
+- The program doesn't know today's date or entry deadlines. A festival that has closed has to be
+  taken out of the file, and added to the film's past showings if it showed the film.
+- Every entry is assumed to be selected and shown, from the festival's first day.
+- A film's own planned showings can be moved and festivals can't, so a planned showing never stops
+  an entry from being recommended. It's told to wait instead.
+- A maker who was born after a festival's reference date has no age there, and fails any age limit.
+- Each film is judged by itself. Showing one never affects another.
