@@ -1,5 +1,6 @@
 // Values that several modules' tests share.
 
+import time { Date }
 import ./places { Atlas, Place }
 
 // Belfast is in two regions that overlap, and Bristol comes before the regions around it.
@@ -17,3 +18,5 @@ pub fn sample_places() -> List<Place> {
 }
 
 pub fn sample_atlas() -> Atlas { Atlas(sample_places()) }
+
+pub fn day(text: Str) -> Date { Date.parse(text) else panic("a test's date is valid") }
