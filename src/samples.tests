@@ -1,6 +1,8 @@
 // Values that several modules' tests share.
 
 import time { Date }
+import ./festivals { Category, Festival }
+import ./films { Film, Maker, RunningTime }
 import ./places { Atlas, Place }
 
 // Belfast is in two regions that overlap, and Bristol comes before the regions around it.
@@ -20,3 +22,30 @@ pub fn sample_places() -> List<Place> {
 pub fn sample_atlas() -> Atlas { Atlas(sample_places()) }
 
 pub fn day(text: Str) -> Date { Date.parse(text) else panic("a test's date is valid") }
+
+// On 1 January 2027, Ada is 11 and Ben is 9.
+pub fn sample_film() -> Film {
+  Film {
+    title: "Snail",
+    running_time: RunningTime { seconds: 300 },
+    makers: [
+      Maker { name: "Ada", born: day("2015-06-15") },
+      Maker { name: "Ben", born: day("2017-03-01") },
+    ],
+    adult_jobs: ["editing"],
+    past_showings: [],
+  }
+}
+
+// A festival that's named after its place, and has one category with no rules of its own.
+pub fn festival_in(place: Str, first: Str, last: Str, premiere_in: [Text] = []) -> Festival {
+  Festival {
+    name: place,
+    first_day: day(first),
+    last_day: day(last),
+    audiences: [:screening(place)],
+    ages_on: day("2027-01-01"),
+    premiere_in,
+    categories: [Category { name: "Open" }],
+  }
+}
