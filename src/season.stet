@@ -1,0 +1,123 @@
+// The library's front door. Build a Season from the festivals' rules, and ask it about each film.
+//
+// A misspelled place would count nowhere, and a misspelled job would slip past a ban. So names are
+// checked here, and the other modules take them on trust.
+
+import unicode
+import ./eligibility { Refusal, is_eligible, refusals }
+import ./festivals { Entry, Festival }
+import ./films { Film }
+import ./places { Atlas }
+import ./showings { Audience }
+
+// `owner` is the festival or the film that has the mistake.
+pub type NameError =
+  | unknown_place(owner: Text, place: Text)
+  | unknown_job(owner: Text, job: Text)
+  | repeated(kind: Text, name: Text)
+
+NameError is Shown {
+  fn text(self) -> Text {
+    match self {
+      :unknown_place(owner, place) => "{owner}: \"{place}\" isn't in the list of places"
+      :unknown_job(owner, job) => "{owner}: \"{job}\" isn't in the list of jobs"
+      :repeated(kind, name) => "there's already a {kind} called \"{name}\""
+    }
+  }
+}
+
+pub type Season {
+  pub readonly atlas: Atlas,
+  jobs: List<Text>,
+  pub readonly festivals: List<Festival>,
+}
+
+// `jobs` names all that adults might do. Festivals and their categories go in order of preference.
+pub fn Season.new(
+  take atlas: Atlas,
+  take jobs: List<Text>,
+  take festivals: List<Festival>,
+) -> Season {
+  claim if succeeds { result.festivals == old festivals }
+
+  check_distinct("job", jobs)
+  check_distinct("festival", festivals.map(festival => festival.name))
+  season = Season { atlas, jobs, festivals }
+  for festival in season.festivals { season.check_festival(festival) }
+  season
+}
+
+// An entry is open to the film if there are no refusals.
+pub data Verdict { entry: Entry, refusals: List<Refusal> }
+
+pub data Advice {
+  verdicts: List<Verdict>,  // for every category of every festival
+}
+
+pub fn Season.advise(self, film: Film) -> Advice {
+  claim if succeeds { result.verdicts.map(verdict => verdict.entry) == @entries() }
+  claim if succeeds {
+    every verdict in result.verdicts {
+      verdict.refusals.is_empty() == is_eligible(film, verdict.entry, @atlas)
+    }
+  }
+
+  @check_film(film)
+  verdicts = @entries().map(entry => Verdict { entry, refusals: refusals(film, entry, @atlas) })
+  Advice { verdicts }
+}
+
+// Every category of every festival, in order of preference.
+pub fn Season.entries(self) -> List<Entry> {
+  var entries = List<Entry>()
+  for festival in @festivals {
+    for category in festival.categories { entries.push(Entry { festival, category }) }
+  }
+
+  entries
+}
+
+fn check_distinct(kind: Str, names: [Text]) {
+  var keys = Set<Text>()
+  for name in names {
+    if not keys.add(unicode.name_key(name)) { fail NameError.repeated(kind, name) }
+  }
+}
+
+fn Season.check_festival(self, festival: Festival) {
+  check_distinct("category of {festival.name}", festival.categories.map(category => category.name))
+  @check_places(festival.name, festival.premiere_in)
+  for audience in festival.audiences { @check_audience(festival.name, audience) }
+  for category in festival.categories {
+    @check_places(festival.name, category.premiere_in)
+    match category.adults_may_do {
+      :anything => {}
+      :only(jobs) | :anything_except(jobs) => @check_jobs(festival.name, jobs)
+    }
+  }
+}
+
+fn Season.check_film(self, film: Film) {
+  @check_jobs(film.title, film.adult_jobs)
+  for showing in film.past_showings { @check_audience(film.title, showing.audience) }
+}
+
+fn Season.check_audience(self, owner: Str, audience: Audience) {
+  match audience {
+    :screening(place) => @check_places(owner, [place])
+    :online_in(regions) => @check_places(owner, regions)
+    :online | :private => {}
+  }
+}
+
+fn Season.check_places(self, owner: Str, names: [Text]) {
+  for name in names {
+    if not @atlas.has(name) { fail NameError.unknown_place(owner, name) }
+  }
+}
+
+fn Season.check_jobs(self, owner: Str, names: [Text]) {
+  for name in names {
+    if not @jobs.has(name) { fail NameError.unknown_job(owner, name) }
+  }
+}
