@@ -1,0 +1,25 @@
+== The Snail Race (4:30) ==
+
+Categories:
+  yes  London Young Reels / Under 12s
+  no   London Young Reels / Teens
+         Ada is 11 on 2027-01-01, and the minimum age is 12
+         Ben is 9 on 2027-01-01, and the minimum age is 12
+  yes  Leeds Clay Day / Primary
+  yes  Zagreb Junior / First Look
+  yes  Zagreb Junior / Panorama
+
+== Moon Cheese (6:10) ==
+
+Categories:
+  no   London Young Reels / Under 12s
+         it's longer than 5:00
+         Cleo is 12 on 2027-01-01, and the maximum age is 11
+         an adult did the music
+         Winter fair has used up the UK premiere
+  no   London Young Reels / Teens
+         Winter fair has used up the UK premiere
+  yes  Leeds Clay Day / Primary
+  no   Zagreb Junior / First Look
+         Winter fair has used up the World premiere
+  yes  Zagreb Junior / Panorama

@@ -1,0 +1,47 @@
+// Puts the advice on each film into words.
+
+import printf
+import ./club { Club }
+import ./eligibility { Refusal }
+import ./festivals { Entry }
+import ./films { Film }
+import ./places { Atlas }
+import ./season { Advice, Season, Verdict }
+
+pub fn for_club(club: Club) -> Text {
+  season = Season(Atlas(club.places), club.jobs, club.festivals)
+  club.films.map(film => for_film(film, season.advise(film))).join("\n")
+}
+
+pub fn for_film(film: Film, advice: Advice) -> Text {
+  var lines: List<Text> = ["== {film.title} ({film.running_time}) =="]
+  lines += section("Categories", advice.verdicts.flat_map(verdict_lines))
+  lines.map(line => "{printf.replace_control_chars(line)}\n").join("")
+}
+
+// A section with nothing to say is left out.
+fn section(title: Str, lines: [Text]) -> List<Text> {
+  if lines.is_empty() { return [] }
+  ["", "{title}:"] + lines.map(line => "  {line}")
+}
+
+fn label(entry: Entry) -> Text { "{entry.festival.name} / {entry.category.name}" }
+
+fn verdict_lines(verdict: Verdict) -> List<Text> {
+  if verdict.refusals.is_empty() { return ["yes  {label(verdict.entry)}"] }
+  ["no   {label(verdict.entry)}"]
+    + verdict.refusals.map(refusal => "       {explain(refusal, verdict.entry)}")
+}
+
+fn explain(refusal: Refusal, entry: Entry) -> Text {
+  date = entry.festival.ages_on
+  match refusal {
+    :too_short(limit) => "it's shorter than {limit}"
+    :too_long(limit) => "it's longer than {limit}"
+    :not_born(maker) => "{maker} was born after {date}"
+    :too_young(maker, age, limit) => "{maker} is {age} on {date}, and the minimum age is {limit}"
+    :too_old(maker, age, limit) => "{maker} is {age} on {date}, and the maximum age is {limit}"
+    :adult_job(job) => "an adult did the {job}"
+    :already_shown(showing, area) => "{showing} has used up the {area} premiere"
+  }
+}
