@@ -3,8 +3,7 @@
 Categories:
   yes  London Young Reels / Under 12s
   no   London Young Reels / Teens
-         Ada is 11 on 2027-01-01, and the minimum age is 12
-         Ben is 9 on 2027-01-01, and the minimum age is 12
+         the oldest maker has to be at least 12 on 2027-01-01
   yes  Leeds Clay Day / Primary
   yes  Zagreb Junior / First Look
   yes  Zagreb Junior / Panorama

@@ -12,6 +12,7 @@ pub type Refusal =
   | not_born(maker: Text)
   | too_young(maker: Text, age: Int, limit: Int)
   | too_old(maker: Text, age: Int, limit: Int)
+  | nobody_old_enough(limit: Int)
   | adult_job(job: Text)
   | already_shown(showing: Text, area: Text)
 
@@ -63,26 +64,28 @@ spec fn fits_ages(makers: [Maker], category: Category, date: Date) -> Bool {
     })
 }
 
-fn age_refusals(makers: films.Makers, category: Category, date: Date) -> List<Refusal> {
+fn age_refusals(makers: [Maker], category: Category, date: Date) -> List<Refusal> {
   claim result.is_empty() == fits_ages(makers, category, date)
 
   if category.min_age is none and category.max_age is none { return [] }
 
-  // Where only the oldest maker has to reach the minimum, the others may be any younger.
-  is_minimum_met = category.age_of is :oldest_maker
-    and category.min_age is some(minimum)
-    and makers.any(maker => maker.age_on(date) is some(age) and age >= minimum)
+  var found = makers.filter_map(maker => maker_refusal(maker, category, date))
+  if category.age_of is :oldest_maker and category.min_age is some(limit) {
+    is_met = makers.any(maker => maker.age_on(date) is some(age) and age >= limit)
+    if not is_met { found.push(:nobody_old_enough(limit)) }
+  }
 
-  makers.filter_map(maker => {
-    age = maker.age_on(date) else return Refusal.not_born(maker.name)
-    if category.max_age is some(limit) and age > limit {
-      Refusal.too_old(maker.name, age, limit)
-    } else if category.min_age is some(limit) and age < limit and not is_minimum_met {
-      Refusal.too_young(maker.name, age, limit)
-    } else {
-      none
-    }
-  })
+  found
+}
+
+fn maker_refusal(maker: Maker, category: Category, date: Date) -> Refusal? {
+  age = maker.age_on(date) else return :not_born(maker.name)
+  if category.max_age is some(limit) and age > limit { return :too_old(maker.name, age, limit) }
+  if category.age_of is :every_maker and category.min_age is some(limit) and age < limit {
+    return :too_young(maker.name, age, limit)
+  }
+
+  none
 }
 
 spec fn fits_jobs(jobs: [Text], category: Category) -> Bool {

@@ -37,8 +37,7 @@ test "a category may go by the oldest maker" {
   by_oldest = Category { ..open(), age_of: :oldest_maker }
   expect judge(Category { ..by_oldest, min_age: 11 }) == []
   expect judge(Category { ..by_oldest, max_age: 10 }) == [:too_old("Ada", 11, 10)]
-  expect judge(Category { ..by_oldest, min_age: 12 })
-    == [:too_young("Ada", 11, 12), :too_young("Ben", 9, 12)]
+  expect judge(Category { ..by_oldest, min_age: 12 }) == [:nobody_old_enough(12)]
 }
 
 test "ages are taken on the festival's own reference date" {

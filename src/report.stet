@@ -41,6 +41,7 @@ fn explain(refusal: Refusal, entry: Entry) -> Text {
     :not_born(maker) => "{maker} was born after {date}"
     :too_young(maker, age, limit) => "{maker} is {age} on {date}, and the minimum age is {limit}"
     :too_old(maker, age, limit) => "{maker} is {age} on {date}, and the maximum age is {limit}"
+    :nobody_old_enough(limit) => "the oldest maker has to be at least {limit} on {date}"
     :adult_job(job) => "an adult did the {job}"
     :already_shown(showing, area) => "{showing} has used up the {area} premiere"
   }
