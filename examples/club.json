@@ -48,7 +48,12 @@
       "running_time": "4:30",
       "makers": [{"name": "Ada", "born": "2015-06-15"}, {"name": "Ben", "born": "2017-03-01"}],
       "adult_jobs": ["editing"],
-      "past_showings": [{"name": "Class preview", "date": "2026-12-11", "audience": "private"}]
+      "past_showings": [{"name": "Class preview", "date": "2026-12-11", "audience": "private"}],
+      "planned_showings": [
+        {"name": "Parents' link", "date": "2027-01-20", "audience": "private"},
+        {"name": "Library evening", "date": "2027-02-12", "audience": {"screening": "Bristol"}},
+        {"name": "Video site", "date": "2027-04-01", "audience": "online"}
+      ]
     },
     {
       "title": "Moon Cheese",

@@ -8,6 +8,20 @@ Categories:
   yes  Zagreb Junior / First Look
   yes  Zagreb Junior / Panorama
 
+Clashes:
+  Library evening on 2027-02-12 would spoil
+    London Young Reels / Under 12s, which needs the UK premiere and ends on 2027-05-16
+    Zagreb Junior / First Look, which needs the World premiere and ends on 2027-09-12
+  Video site on 2027-04-01 would spoil
+    London Young Reels / Under 12s, which needs the UK premiere and ends on 2027-05-16
+    Zagreb Junior / First Look, which needs the Zagreb premiere and ends on 2027-09-12
+    Zagreb Junior / Panorama, which needs the Zagreb premiere and ends on 2027-09-12
+  London Young Reels on 2027-05-14 would spoil
+    Zagreb Junior / First Look, which needs the World premiere and ends on 2027-09-12
+  Leeds Clay Day on 2027-03-20 would spoil
+    London Young Reels / Under 12s, which needs the UK premiere and ends on 2027-05-16
+    Zagreb Junior / First Look, which needs the World premiere and ends on 2027-09-12
+
 == Moon Cheese (6:10) ==
 
 Categories:

@@ -11,7 +11,11 @@ fn judge(
   festival: Festival = london(),
   film: Film = sample_film(),
 ) -> List<Refusal> {
-  refusals(film, Entry { festival, category }, sample_atlas())
+  refusals(
+    film,
+    Entry { festival: Frozen.of(festival), category: Frozen.of(category) },
+    sample_atlas(),
+  )
 }
 
 fn shown_to(audience: Audience, date: Str = "2026-12-01") -> Film {

@@ -56,7 +56,16 @@ pub fn AdultHelp.allows(self, job: Text) -> Bool {
 }
 
 // One category of one festival, which a film might be entered in.
-pub data Entry { festival: read Festival, category: read Category }
+pub data Entry { festival: Frozen<Festival>, category: Frozen<Category> }
+
+// An entry for each category, in order.
+pub fn Festival.entries(self) -> List<Entry> {
+  festival = Frozen.of(self)
+  @categories.map(category => Entry { festival, category: Frozen.of(category) })
+}
+
+// A season's festivals have different names.
+pub fn Entry.is_at(self, festival: Festival) -> Bool { @festival.name == festival.name }
 
 // Whether a showing to this audience breaks a premiere condition of the festival or the category.
 pub spec fn Entry.excludes(self, audience: Audience, atlas: Atlas) -> Bool {

@@ -12,6 +12,8 @@ pub data Film is Json {
   // These two have no default, so that a forgotten list can't make a film look eligible.
   adult_jobs: List<Text>,
   past_showings: List<Showing>,
+
+  planned_showings: List<Showing> = [],  // the club's own, apart from festivals
 }
 
 pub type Makers = List<Maker> where not it.is_empty(), "needs at least one maker"

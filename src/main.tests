@@ -39,11 +39,13 @@ test "a mistake in the file is named, and nothing is advised" with scenarios {
     expect run_edited(`"10:00"`, `"0:59"`)
       == refused(`line 41: "festivals[2].categories[1]": min_time is above max_time`)
     expect run_edited(`"adult_jobs": ["music"],`, "")
-      == refused(`line 53: "films[1].adult_jobs": is needed`)
+      == refused(`line 58: "films[1].adult_jobs": is needed`)
     expect run_edited(`"Europe"},`, `"Europa"},`)
       == refused(`"UK" is within "Europe", which isn't in the list of places`)
-    expect run_edited(`"screening": "Bristol"`, `"screening": "Bristl"`)
-      == refused(`Moon Cheese: "Bristl" isn't in the list of places`)
+    expect run_edited(
+      `05", "audience": {"screening": "Bristol"`,
+      `05", "audience": {"screening": "Bristl"`,
+    ) == refused(`Moon Cheese: "Bristl" isn't in the list of places`)
   })
 }
 

@@ -1,6 +1,8 @@
 // Puts the advice on each film into words.
 
 import printf
+import time { Date }
+import ./clashes { Loss }
 import ./club { Club }
 import ./eligibility { Refusal }
 import ./festivals { Entry }
@@ -16,6 +18,7 @@ pub fn for_club(club: Club) -> Text {
 pub fn for_film(film: Film, advice: Advice) -> Text {
   var lines: List<Text> = ["== {film.title} ({film.running_time}) =="]
   lines += section("Categories", advice.verdicts.flat_map(verdict_lines))
+  lines += section("Clashes", clash_lines(advice))
   lines.map(line => "{printf.replace_control_chars(line)}\n").join("")
 }
 
@@ -45,4 +48,25 @@ fn explain(refusal: Refusal, entry: Entry) -> Text {
     :adult_job(job) => "an adult did the {job}"
     :already_shown(showing, area) => "{showing} has used up the {area} premiere"
   }
+}
+
+fn clash_lines(advice: Advice) -> List<Text> {
+  var lines = List<Text>()
+  for risk in advice.showing_risks {
+    lines += loss_lines(risk.showing.name, risk.showing.date, risk.losses)
+  }
+
+  for risk in advice.festival_risks {
+    lines += loss_lines(risk.festival.name, risk.festival.first_day, risk.losses)
+  }
+
+  lines
+}
+
+fn loss_lines(cause: Str, date: Date, losses: [Loss]) -> List<Text> {
+  if losses.is_empty() { return [] }
+  ["{cause} on {date} would spoil"] + losses.map(loss => {
+    last_day = loss.entry.festival.last_day
+    "  {label(loss.entry)}, which needs the {loss.area} premiere and ends on {last_day}"
+  })
 }

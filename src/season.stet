@@ -4,6 +4,7 @@
 // checked here, and the other modules take them on trust.
 
 import unicode
+import ./clashes { FestivalRisk, ShowingRisk, festival_risk, showing_risk }
 import ./eligibility { Refusal, is_eligible, refusals }
 import ./festivals { Entry, Festival }
 import ./films { Film }
@@ -51,7 +52,10 @@ pub fn Season.new(
 pub data Verdict { entry: Entry, refusals: List<Refusal> }
 
 pub data Advice {
-  verdicts: List<Verdict>,  // for every category of every festival
+  verdicts: List<Verdict>,             // for every category of every festival
+  eligible: List<Entry>,               // those with no refusals
+  showing_risks: List<ShowingRisk>,    // the eligible entries that each planned showing would spoil
+  festival_risks: List<FestivalRisk>,  // the same, for each festival that the film could enter
 }
 
 pub fn Season.advise(self, film: Film) -> Advice {
@@ -62,19 +66,59 @@ pub fn Season.advise(self, film: Film) -> Advice {
     }
   }
 
+  claim if succeeds { result.eligible == eligible_entries(result.verdicts) }
+
+  claim if succeeds {
+    every entry in result.eligible {
+      any risk in result.festival_risks { entry.is_at(risk.festival) }
+    }
+  }
+
+  claim if succeeds {
+    every risk in result.festival_risks {
+      risk == festival_risk(risk.festival, result.eligible, @atlas)
+    }
+  }
+
+  claim if succeeds {
+    result.showing_risks
+      == film.planned_showings.map(showing => showing_risk(showing, result.eligible, @atlas))
+  }
+
   @check_film(film)
   verdicts = @entries().map(entry => Verdict { entry, refusals: refusals(film, entry, @atlas) })
-  Advice { verdicts }
+  eligible = eligible_entries(verdicts)
+  open_festivals = @festivals.filter(festival => eligible.any(entry => entry.is_at(festival)))
+  Advice {
+    verdicts,
+    eligible,
+    showing_risks: film.planned_showings.map(showing => showing_risk(showing, eligible, @atlas)),
+    festival_risks: open_festivals.map(festival => festival_risk(festival, eligible, @atlas)),
+  }
+}
+
+fn eligible_entries(verdicts: [Verdict]) -> List<Entry> {
+  claim every entry: Entry {
+    result.has(entry)
+      == verdicts.any(verdict => verdict.entry == entry and verdict.refusals.is_empty())
+  }
+
+  verdicts.filter(verdict => verdict.refusals.is_empty()).map(verdict => verdict.entry)
 }
 
 // Every category of every festival, in order of preference.
 pub fn Season.entries(self) -> List<Entry> {
-  var entries = List<Entry>()
-  for festival in @festivals {
-    for category in festival.categories { entries.push(Entry { festival, category }) }
+  claim every entry in result {
+    any festival in @festivals { entry.is_at(festival) }
   }
 
-  entries
+  claim every festival in @festivals {
+    every category in festival.categories {
+      any entry in result { entry.festival == festival and entry.category == category }
+    }
+  }
+
+  @festivals.flat_map(festival => festival.entries())
 }
 
 fn check_distinct(kind: Str, names: [Text]) {
@@ -100,6 +144,7 @@ fn Season.check_festival(self, festival: Festival) {
 fn Season.check_film(self, film: Film) {
   @check_jobs(film.title, film.adult_jobs)
   for showing in film.past_showings { @check_audience(film.title, showing.audience) }
+  for showing in film.planned_showings { @check_audience(film.title, showing.audience) }
 }
 
 fn Season.check_audience(self, owner: Str, audience: Audience) {

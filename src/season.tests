@@ -49,10 +49,11 @@ test "a misspelled job or place in a film is refused" {
   )
 
   showing = Showing { name: "Gala", date: day("2026-12-01"), audience: :screening("Lundon") }
-  expect season.advise(Film { ..sample_film(), past_showings: [showing] }) fails :unknown_place(
-    "Snail",
-    "Lundon",
+  film = each(
+    Film { ..sample_film(), past_showings: [showing] },
+    Film { ..sample_film(), planned_showings: [showing] },
   )
+  expect season.advise(film) fails :unknown_place("Snail", "Lundon")
 }
 
 test "names can't be repeated" {
