@@ -22,6 +22,14 @@ Clashes:
     London Young Reels / Under 12s, which needs the UK premiere and ends on 2027-05-16
     Zagreb Junior / First Look, which needs the World premiere and ends on 2027-09-12
 
+Enter:
+  2027-05-14  London Young Reels / Under 12s
+  2027-09-08  Zagreb Junior / Panorama
+
+Leave out:
+  Leeds Clay Day / Primary, which would spoil London Young Reels / Under 12s
+  Zagreb Junior / First Look, which London Young Reels would spoil
+
 == Moon Cheese (6:10) ==
 
 Categories:
@@ -36,3 +44,7 @@ Categories:
   no   Zagreb Junior / First Look
          Winter fair has used up the World premiere
   yes  Zagreb Junior / Panorama
+
+Enter:
+  2027-03-20  Leeds Clay Day / Primary
+  2027-09-08  Zagreb Junior / Panorama

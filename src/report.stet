@@ -8,6 +8,7 @@ import ./eligibility { Refusal }
 import ./festivals { Entry }
 import ./films { Film }
 import ./places { Atlas }
+import ./recommendation { LeftOut }
 import ./season { Advice, Season, Verdict }
 
 pub fn for_club(club: Club) -> Text {
@@ -19,6 +20,8 @@ pub fn for_film(film: Film, advice: Advice) -> Text {
   var lines: List<Text> = ["== {film.title} ({film.running_time}) =="]
   lines += section("Categories", advice.verdicts.flat_map(verdict_lines))
   lines += section("Clashes", clash_lines(advice))
+  lines += section("Enter", entry_lines(advice.recommendation.entries))
+  lines += section("Leave out", advice.recommendation.left_out.map(left_out_line))
   lines.map(line => "{printf.replace_control_chars(line)}\n").join("")
 }
 
@@ -69,4 +72,18 @@ fn loss_lines(cause: Str, date: Date, losses: [Loss]) -> List<Text> {
     last_day = loss.entry.festival.last_day
     "  {label(loss.entry)}, which needs the {loss.area} premiere and ends on {last_day}"
   })
+}
+
+fn entry_lines(entries: [Entry]) -> List<Text> {
+  if entries.is_empty() { return ["nothing, since no category is open to this film"] }
+  entries
+    .sorted_by(entry => entry.festival.first_day)
+    .map(entry => "{entry.festival.first_day}  {label(entry)}")
+}
+
+fn left_out_line(left_out: LeftOut) -> Text {
+  match left_out.obstacle {
+    :would_spoil(rival) => "{label(left_out.entry)}, which would spoil {label(rival)}"
+    :spoiled_by(rival) => "{label(left_out.entry)}, which {rival.festival.name} would spoil"
+  }
 }

@@ -9,6 +9,7 @@ import ./eligibility { Refusal, is_eligible, refusals }
 import ./festivals { Entry, Festival }
 import ./films { Film }
 import ./places { Atlas }
+import ./recommendation { Recommendation, are_compatible, recommend }
 import ./showings { Audience }
 
 // `owner` is the festival or the film that has the mistake.
@@ -56,6 +57,7 @@ pub data Advice {
   eligible: List<Entry>,               // those with no refusals
   showing_risks: List<ShowingRisk>,    // the eligible entries that each planned showing would spoil
   festival_risks: List<FestivalRisk>,  // the same, for each festival that the film could enter
+  recommendation: Recommendation,
 }
 
 pub fn Season.advise(self, film: Film) -> Advice {
@@ -85,6 +87,9 @@ pub fn Season.advise(self, film: Film) -> Advice {
       == film.planned_showings.map(showing => showing_risk(showing, result.eligible, @atlas))
   }
 
+  claim if succeeds { result.recommendation == recommend(result.eligible, @atlas) }
+  claim if succeeds { are_compatible(result.recommendation.entries, @atlas) }
+
   @check_film(film)
   verdicts = @entries().map(entry => Verdict { entry, refusals: refusals(film, entry, @atlas) })
   eligible = eligible_entries(verdicts)
@@ -94,6 +99,7 @@ pub fn Season.advise(self, film: Film) -> Advice {
     eligible,
     showing_risks: film.planned_showings.map(showing => showing_risk(showing, eligible, @atlas)),
     festival_risks: open_festivals.map(festival => festival_risk(festival, eligible, @atlas)),
+    recommendation: recommend(eligible, @atlas),
   }
 }
 

@@ -1,0 +1,73 @@
+// Chooses entries that can all go ahead together.
+
+import ./clashes { disqualifies, lost_to_festival }
+import ./festivals { Entry }
+import ./places { Atlas }
+
+// Why an entry was left out, and the recommended entry that it gave way to.
+pub type Obstacle = would_spoil(Entry) | spoiled_by(Entry)
+
+pub data LeftOut { entry: Entry, obstacle: Obstacle }
+
+pub data Recommendation {
+  entries: List<Entry> = [],
+  left_out: List<LeftOut> = [],  // not counting the later categories of an entered festival
+}
+
+// Goes through the candidates in order of preference, and takes each one that still fits.
+pub fn recommend(candidates: [Entry], atlas: Atlas) -> Recommendation {
+  claim are_compatible(result.entries, atlas)
+  claim every entry in result.entries { candidates.has(entry) }
+
+  // A candidate is taken, or gives way to one that comes before it.
+  claim every at in 0..candidates.size { is_settled(candidates, at, result.entries, atlas) }
+
+  var entries = List<Entry>(), left_out = List<LeftOut>()
+  for done, entry in candidates {
+    invariant are_compatible(entries, atlas)
+    invariant every at in 0..done { is_settled(candidates, at, entries, atlas) }
+    invariant every chosen in entries { candidates[..done].has(chosen) }
+
+    if entries.any(chosen => chosen.is_at(entry.festival)) { continue }
+    if find_obstacle(entry, entries, atlas) is some(obstacle) {
+      left_out.push(LeftOut { entry, obstacle })
+    } else {
+      entries.push(entry)
+    }
+  }
+
+  Recommendation { entries, left_out }
+}
+
+// No two of the entries are at the same festival, and none disqualifies another.
+pub spec fn are_compatible(entries: [Entry], atlas: Atlas) -> Bool {
+  every i in 0..entries.size {
+    every j in 0..entries.size {
+      i == j
+        or (entries[i].festival.name != entries[j].festival.name
+          and not disqualifies(entries[i].festival, entries[j], atlas))
+    }
+  }
+}
+
+spec fn is_settled(candidates: [Entry], at: Int, entries: [Entry], atlas: Atlas) -> Bool {
+  0 <= at < candidates.size and any chosen in entries {
+    candidates[..at + 1].has(chosen)
+      and (chosen.is_at(candidates[at].festival) or clash(chosen, candidates[at], atlas))
+  }
+}
+
+spec fn clash(one: Entry, other: Entry, atlas: Atlas) -> Bool {
+  disqualifies(one.festival, other, atlas) or disqualifies(other.festival, one, atlas)
+}
+
+fn find_obstacle(entry: Entry, chosen: [Entry], atlas: Atlas) -> Obstacle? {
+  claim (result is not none) == any rival in chosen { clash(rival, entry, atlas) }
+
+  for rival in chosen {
+    if lost_to_festival(entry.festival, rival, atlas) is not none { return :would_spoil(rival) }
+    if lost_to_festival(rival.festival, entry, atlas) is not none { return :spoiled_by(rival) }
+  }
+
+  none
+}
