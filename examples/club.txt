@@ -30,6 +30,11 @@ Leave out:
   Leeds Clay Day / Primary, which would spoil London Young Reels / Under 12s
   Zagreb Junior / First Look, which London Young Reels would spoil
 
+Planned showings:
+  Parents' link can go ahead on 2027-01-20
+  Library evening should wait until after London Young Reels ends on 2027-05-16
+  Video site should wait until after Zagreb Junior ends on 2027-09-12
+
 == Moon Cheese (6:10) ==
 
 Categories:

@@ -10,6 +10,7 @@ import ./films { Film }
 import ./places { Atlas }
 import ./recommendation { LeftOut }
 import ./season { Advice, Season, Verdict }
+import ./waiting { Timing }
 
 pub fn for_club(club: Club) -> Text {
   season = Season(Atlas(club.places), club.jobs, club.festivals)
@@ -22,6 +23,7 @@ pub fn for_film(film: Film, advice: Advice) -> Text {
   lines += section("Clashes", clash_lines(advice))
   lines += section("Enter", entry_lines(advice.recommendation.entries))
   lines += section("Leave out", advice.recommendation.left_out.map(left_out_line))
+  lines += section("Planned showings", advice.timings.map(timing_line))
   lines.map(line => "{printf.replace_control_chars(line)}\n").join("")
 }
 
@@ -86,4 +88,10 @@ fn left_out_line(left_out: LeftOut) -> Text {
     :would_spoil(rival) => "{label(left_out.entry)}, which would spoil {label(rival)}"
     :spoiled_by(rival) => "{label(left_out.entry)}, which {rival.festival.name} would spoil"
   }
+}
+
+fn timing_line(timing: Timing) -> Text {
+  showing = timing.showing
+  entry = timing.waits_for else return "{showing.name} can go ahead on {showing.date}"
+  "{showing.name} should wait until after {entry.festival.name} ends on {entry.festival.last_day}"
 }

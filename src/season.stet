@@ -11,6 +11,7 @@ import ./films { Film }
 import ./places { Atlas }
 import ./recommendation { Recommendation, are_compatible, recommend }
 import ./showings { Audience }
+import ./waiting { Timing, timing }
 
 // `owner` is the festival or the film that has the mistake.
 pub type NameError =
@@ -58,6 +59,7 @@ pub data Advice {
   showing_risks: List<ShowingRisk>,    // the eligible entries that each planned showing would spoil
   festival_risks: List<FestivalRisk>,  // the same, for each festival that the film could enter
   recommendation: Recommendation,
+  timings: List<Timing>,  // when each planned showing is safe for the recommended entries
 }
 
 pub fn Season.advise(self, film: Film) -> Advice {
@@ -89,17 +91,24 @@ pub fn Season.advise(self, film: Film) -> Advice {
 
   claim if succeeds { result.recommendation == recommend(result.eligible, @atlas) }
   claim if succeeds { are_compatible(result.recommendation.entries, @atlas) }
+  claim if succeeds {
+    result.timings == film.planned_showings.map(
+      showing => timing(showing, result.recommendation.entries, @atlas)
+    )
+  }
 
   @check_film(film)
   verdicts = @entries().map(entry => Verdict { entry, refusals: refusals(film, entry, @atlas) })
   eligible = eligible_entries(verdicts)
   open_festivals = @festivals.filter(festival => eligible.any(entry => entry.is_at(festival)))
+  recommendation = recommend(eligible, @atlas)
   Advice {
     verdicts,
     eligible,
     showing_risks: film.planned_showings.map(showing => showing_risk(showing, eligible, @atlas)),
     festival_risks: open_festivals.map(festival => festival_risk(festival, eligible, @atlas)),
-    recommendation: recommend(eligible, @atlas),
+    recommendation,
+    timings: film.planned_showings.map(showing => timing(showing, recommendation.entries, @atlas)),
   }
 }
 
