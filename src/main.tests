@@ -49,6 +49,15 @@ test "a mistake in the file is named, and nothing is advised" with scenarios {
   })
 }
 
+test "the report asks about a vague place" with scenarios {
+  with_tool(() => {
+    printed = run_edited(`"screening": "Leeds"`, `"screening": "Europe"`).stdout
+    expect printed.contains(
+      "Leeds Clay Day is somewhere in Europe, and is taken to be outside UK\n"
+    )
+  })
+}
+
 test "a name can't put control characters in the report" with scenarios {
   with_tool(() => {
     expect run_edited("Moon Cheese", `Moon\nCheese`).stdout.contains("Moon\u{FFFD}Cheese")

@@ -4,6 +4,7 @@ import printf
 import time { Date }
 import ./clashes { Loss }
 import ./club { Club }
+import ./doubts { Doubt }
 import ./eligibility { Refusal }
 import ./festivals { Entry }
 import ./films { Film }
@@ -19,6 +20,7 @@ pub fn for_club(club: Club) -> Text {
 
 pub fn for_film(film: Film, advice: Advice) -> Text {
   var lines: List<Text> = ["== {film.title} ({film.running_time}) =="]
+  lines += section("Give a more exact place", advice.doubts.map(doubt_line))
   lines += section("Categories", advice.verdicts.flat_map(verdict_lines))
   lines += section("Clashes", clash_lines(advice))
   lines += section("Enter", entry_lines(advice.recommendation.entries))
@@ -34,6 +36,10 @@ fn section(title: Str, lines: [Text]) -> List<Text> {
 }
 
 fn label(entry: Entry) -> Text { "{entry.festival.name} / {entry.category.name}" }
+
+fn doubt_line(doubt: Doubt) -> Text {
+  "{doubt.showing} is somewhere in {doubt.place}, and is taken to be outside {doubt.area}"
+}
 
 fn verdict_lines(verdict: Verdict) -> List<Text> {
   if verdict.refusals.is_empty() { return ["yes  {label(verdict.entry)}"] }

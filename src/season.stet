@@ -5,6 +5,7 @@
 
 import unicode
 import ./clashes { FestivalRisk, ShowingRisk, festival_risk, showing_risk }
+import ./doubts { Doubt, find_doubts }
 import ./eligibility { Refusal, is_eligible, refusals }
 import ./festivals { Entry, Festival }
 import ./films { Film }
@@ -60,6 +61,7 @@ pub data Advice {
   festival_risks: List<FestivalRisk>,  // the same, for each festival that the film could enter
   recommendation: Recommendation,
   timings: List<Timing>,  // when each planned showing is safe for the recommended entries
+  doubts: List<Doubt>,    // screenings that need a more exact place
 }
 
 pub fn Season.advise(self, film: Film) -> Advice {
@@ -109,6 +111,7 @@ pub fn Season.advise(self, film: Film) -> Advice {
     festival_risks: open_festivals.map(festival => festival_risk(festival, eligible, @atlas)),
     recommendation,
     timings: film.planned_showings.map(showing => timing(showing, recommendation.entries, @atlas)),
+    doubts: find_doubts(film, eligible, @atlas),
   }
 }
 
