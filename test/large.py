@@ -1,0 +1,46 @@
+#!/usr/bin/env python3
+# Runs the built program on a far larger season than a club would have, and checks its choices.
+import datetime, json, os, subprocess, sys
+
+count = int(sys.argv[1]) if len(sys.argv) > 1 else 600
+countries = 50
+
+
+def day(number):
+    return str(datetime.date(2027, 1, 1) + datetime.timedelta(days=number))
+
+
+# Each festival has its own town and day, and wants its country's premiere.
+places = [{"name": f"Town {n}", "within": [f"Country {n % countries}"]} for n in range(count)]
+places += [{"name": f"Country {n}"} for n in range(countries)]
+festivals = [
+    {
+        "name": f"Festival {n}",
+        "first_day": day(n),
+        "last_day": day(n),
+        "audiences": [{"screening": f"Town {n}"}, {"online_in": [f"Country {n % countries}"]}],
+        "ages_on": day(0),
+        "premiere_in": [f"Country {n % countries}"],
+        "categories": [{"name": "Teens", "min_age": 13}, {"name": "Juniors", "max_age": 12}],
+    }
+    for n in range(count)
+]
+film = {
+    "title": "Snail",
+    "running_time": "4:30",
+    "makers": [{"name": f"Maker {n}", "born": "2016-02-29"} for n in range(30)],
+    "adult_jobs": [],
+    "past_showings": [],
+    "planned_showings": [{"name": "Posting", "date": day(0), "audience": "online"}],
+}
+club = {"places": places, "jobs": [], "festivals": festivals, "films": [film]}
+
+report = subprocess.run(
+    [os.environ["PROGRAM"]], input=json.dumps(club), stdout=subprocess.PIPE, text=True, check=True
+).stdout
+
+# Only the first festival in each country can be entered.
+entered = report.split("Enter:\n")[1].split("\n\n")[0].splitlines()
+assert entered == [f"  {day(n)}  Festival {n} / Juniors" for n in range(countries)], entered
+last = countries - 1
+assert report.endswith(f"Posting should wait until after Festival {last} ends on {day(last)}\n")
