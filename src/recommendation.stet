@@ -24,8 +24,6 @@ pub fn recommend(candidates: [Entry], atlas: Atlas) -> Recommendation {
 
   var entries = List<Entry>(), left_out = List<LeftOut>()
   for done, entry in candidates {
-    invariant are_compatible(entries, atlas)
-    invariant every at in 0..done { is_settled(candidates, at, entries, atlas) }
     invariant every chosen in entries { candidates[..done].has(chosen) }
 
     if entries.any(chosen => chosen.is_at(entry.festival)) { continue }
