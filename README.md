@@ -65,14 +65,15 @@ Proved, about the `Advice` that the library returns:
 - Each planned showing, and each festival that the film could enter, is listed with exactly the
   eligible entries that it would spoil.
 - Recommended entries are eligible, are at different festivals, and never disqualify each other. An
-  eligible entry is passed over only for a recommended one that's listed earlier, and that clashes
-  with it or is at the same festival.
+  eligible entry is passed over only for a recommended one that clashes with it or is at the same
+  festival.
 - A planned showing that waits as advised spoils no recommended entry, and would spoil one on each
   day that it's told to wait.
 
-Only tested: reading the file, refusing misspelled names and accepting right ones, the reasons
-given for a refusal or a clash, the "Leave out" list, the request for a more exact place, and the
-report's wording. The advice is also compared with a slow model on generated seasons.
+Only tested: reading the file, refusing misspelled names and accepting right ones, that
+preference follows the file's order, the reasons given for a refusal or a clash, the "Leave out"
+list, the request for a more exact place, and the report's wording. The advice is also compared
+with a slow model on generated seasons.
 
 The recommendation follows your order, and needn't be the largest possible set. A film takes about
 a second against 600 festivals in 600 towns, and half a minute against 2,000.

@@ -51,7 +51,8 @@ pub spec fn are_compatible(entries: [Entry], atlas: Atlas) -> Bool {
 spec fn is_settled(candidates: [Entry], at: Int, entries: [Entry], atlas: Atlas) -> Bool {
   0 <= at < candidates.size and any chosen in entries {
     candidates[..at + 1].has(chosen)
-      and (chosen.is_at(candidates[at].festival) or clash(chosen, candidates[at], atlas))
+      and (chosen.festival.name == candidates[at].festival.name
+        or clash(chosen, candidates[at], atlas))
   }
 }
 

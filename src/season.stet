@@ -42,7 +42,9 @@ pub fn Season.new(
   take jobs: List<Text>,
   take festivals: List<Festival>,
 ) -> Season {
-  claim if succeeds { result.festivals == old festivals }
+  claim if succeeds {
+    result.festivals == old festivals and identical(result.atlas, old atlas)
+  }
 
   check_distinct("job", jobs)
   check_distinct("festival", festivals.map(festival => festival.name))
@@ -76,7 +78,7 @@ pub fn Season.advise(self, film: Film) -> Advice {
 
   claim if succeeds {
     every entry in result.eligible {
-      any risk in result.festival_risks { entry.is_at(risk.festival) }
+      any risk in result.festival_risks { risk.festival.name == entry.festival.name }
     }
   }
 
@@ -127,7 +129,7 @@ fn eligible_entries(verdicts: [Verdict]) -> List<Entry> {
 // Every category of every festival, in order of preference.
 pub fn Season.entries(self) -> List<Entry> {
   claim every entry in result {
-    any festival in @festivals { entry.is_at(festival) }
+    any festival in @festivals { festival.name == entry.festival.name }
   }
 
   claim every festival in @festivals {
