@@ -7,7 +7,7 @@ import unicode
 import ./clashes { FestivalRisk, ShowingRisk, festival_risk, showing_risk }
 import ./doubts { Doubt, find_doubts }
 import ./eligibility { Refusal, is_eligible, refusals }
-import ./festivals { Entry, Festival }
+import ./festivals { Category, Entry, Festival }
 import ./films { Film }
 import ./places { Atlas }
 import ./recommendation { Recommendation, are_compatible, recommend }
@@ -43,8 +43,16 @@ pub fn Season.new(
   take festivals: List<Festival>,
 ) -> Season {
   claim if succeeds {
-    result.festivals == old festivals and identical(result.atlas, old atlas)
+    result.festivals == old festivals
+      and result.jobs == old jobs
+      and identical(result.atlas, old atlas)
   }
+
+  // A season is refused exactly when a name is repeated or misspelled.
+  claim succeeds
+    == (are_distinct(old jobs)
+      and are_distinct((old festivals).map(festival => festival.name))
+      and every festival in old festivals { is_valid_festival(festival, old atlas, old jobs) })
 
   check_distinct("job", jobs)
   check_distinct("festival", festivals.map(festival => festival.name))
@@ -67,6 +75,7 @@ pub data Advice {
 }
 
 pub fn Season.advise(self, film: Film) -> Advice {
+  claim succeeds == is_valid_film(film, @atlas, @jobs)
   claim if succeeds { result.verdicts.map(verdict => verdict.entry) == @entries() }
   claim if succeeds {
     every verdict in result.verdicts {
@@ -141,7 +150,46 @@ pub fn Season.entries(self) -> List<Entry> {
   @festivals.flat_map(festival => festival.entries())
 }
 
+// No two of the names are the same, even if case is ignored.
+spec fn are_distinct(names: [Text]) -> Bool {
+  every j in 0..names.size {
+    every i in 0..j { unicode.name_key(names[i]) != unicode.name_key(names[j]) }
+  }
+}
+
+// Its categories have different names, and every place and job that it mentions is listed.
+spec fn is_valid_festival(festival: Festival, atlas: Atlas, jobs: [Text]) -> Bool {
+  are_distinct(festival.categories.map(category => category.name))
+    and (every area in festival.premiere_in { atlas.has(area) })
+    and (every audience in festival.audiences { is_valid_audience(audience, atlas) })
+    and every category in festival.categories { is_valid_category(category, atlas, jobs) }
+}
+
+spec fn is_valid_category(category: Category, atlas: Atlas, jobs: [Text]) -> Bool {
+  (every area in category.premiere_in { atlas.has(area) }) and match category.adults_may_do {
+    :anything => true
+    :only(named) | :anything_except(named) => every job in named { jobs.has(job) }
+  }
+}
+
+// Every place and job that it mentions is listed.
+spec fn is_valid_film(film: Film, atlas: Atlas, jobs: [Text]) -> Bool {
+  (every job in film.adult_jobs { jobs.has(job) })
+    and (every showing in film.past_showings { is_valid_audience(showing.audience, atlas) })
+    and every showing in film.planned_showings { is_valid_audience(showing.audience, atlas) }
+}
+
+spec fn is_valid_audience(audience: Audience, atlas: Atlas) -> Bool {
+  match audience {
+    :screening(place) => atlas.has(place)
+    :online_in(regions) => every region in regions { atlas.has(region) }
+    :online | :private => true
+  }
+}
+
 fn check_distinct(kind: Str, names: [Text]) {
+  claim succeeds == are_distinct(names)
+
   var keys = Set<Text>()
   for name in names {
     if not keys.add(unicode.name_key(name)) { fail NameError.repeated(kind, name) }
@@ -149,25 +197,35 @@ fn check_distinct(kind: Str, names: [Text]) {
 }
 
 fn Season.check_festival(self, festival: Festival) {
+  claim succeeds == is_valid_festival(festival, @atlas, @jobs)
+
   check_distinct("category of {festival.name}", festival.categories.map(category => category.name))
   @check_places(festival.name, festival.premiere_in)
   for audience in festival.audiences { @check_audience(festival.name, audience) }
-  for category in festival.categories {
-    @check_places(festival.name, category.premiere_in)
-    match category.adults_may_do {
-      :anything => {}
-      :only(jobs) | :anything_except(jobs) => @check_jobs(festival.name, jobs)
-    }
+  for category in festival.categories { @check_category(festival.name, category) }
+}
+
+fn Season.check_category(self, owner: Str, category: Category) {
+  claim succeeds == is_valid_category(category, @atlas, @jobs)
+
+  @check_places(owner, category.premiere_in)
+  match category.adults_may_do {
+    :anything => {}
+    :only(jobs) | :anything_except(jobs) => @check_jobs(owner, jobs)
   }
 }
 
 fn Season.check_film(self, film: Film) {
+  claim succeeds == is_valid_film(film, @atlas, @jobs)
+
   @check_jobs(film.title, film.adult_jobs)
   for showing in film.past_showings { @check_audience(film.title, showing.audience) }
   for showing in film.planned_showings { @check_audience(film.title, showing.audience) }
 }
 
 fn Season.check_audience(self, owner: Str, audience: Audience) {
+  claim succeeds == is_valid_audience(audience, @atlas)
+
   match audience {
     :screening(place) => @check_places(owner, [place])
     :online_in(regions) => @check_places(owner, regions)

@@ -56,6 +56,30 @@ test "a misspelled job or place in a film is refused" {
   expect season.advise(film) fails :unknown_place("Snail", "Lundon")
 }
 
+test "a misspelling is found in any festival, and in any of its categories" {
+  var festivals = ["London", "Bristol", "Chicago"].map(place => Festival {
+    ..festival_in(place, "2027-05-01", "2027-05-03"),
+    categories: ["A", "B", "C"].map(name => Category { name }),
+  })
+
+  expect season_of(festivals) succeeds
+
+  at = each(0..3)
+  festivals[at].categories[each(0..3)].premiere_in = ["Lundon"]
+  expect season_of(festivals) fails :unknown_place(owner, "Lundon") and owner == festivals[at].name
+}
+
+test "a misspelling is found in any of a film's showings" {
+  showing = Showing { name: "Gala", date: day("2026-12-01"), audience: :screening("London") }
+  var showings = List.filled(3, showing)
+  showings[each(0..3)].audience = :screening("Lundon")
+  film = each(
+    Film { ..sample_film(), past_showings: showings },
+    Film { ..sample_film(), planned_showings: showings },
+  )
+  expect season_of([london()]).advise(film) fails :unknown_place("Snail", "Lundon")
+}
+
 test "names can't be repeated" {
   expect season_of([london(), london()]) fails NameError.repeated("festival", "London")
   expect Season(sample_atlas(), ["music", "Music"], []) fails NameError.repeated("job", "Music")
