@@ -25,6 +25,18 @@ AtlasError is Shown {
 
 // For each place, all the regions that contain it, including itself.
 pub type Atlas { regions_of: Map<Text, Set<Text>> }
+  // The world is in nothing else.
+  claim every region: Text { @contains(region, world) == (region == world) }
+
+  // Only a place that the atlas has can contain another.
+  claim every region: Text, place: Text {
+    if @contains(region, place) { @has(region) }
+  }
+
+  // Whatever is in a region is in every region around that one.
+  claim every outer: Text, inner: Text, place: Text {
+    if @contains(outer, inner) and @contains(inner, place) { @contains(outer, place) }
+  }
 
 // Builds an atlas from places in any order.
 pub fn Atlas.new(places: [Place]) -> Atlas {
@@ -32,13 +44,25 @@ pub fn Atlas.new(places: [Place]) -> Atlas {
     every place in places { result.records(place) }
   }
 
+  // Apart from the world, it has no place that wasn't listed.
+  claim if succeeds {
+    every name: Text {
+      result.has(name) == (name == world or any place in places { place.name == name })
+    }
+  }
+
   check_names(places)
-  var atlas = Atlas { regions_of: Map() }
-  atlas.regions_of[world] = Set.of([world])
+  var atlas = Atlas { regions_of: Map.of_pairs([(world, Set.of([world]))]) }
 
   var waiting = copy places
   while waiting.first() is some(first) {
     invariant every place in places { waiting.has(place) or atlas.records(place) }
+    invariant every place in waiting { places.has(place) }
+    invariant every name: Text {
+      if atlas.has(name) {
+        name == world or any place in places { place.name == name }
+      }
+    }
 
     ready = waiting.find_where(place => place.within.all(region => atlas.has(region)))
       else fail AtlasError.circular(first.name)
@@ -66,18 +90,22 @@ fn check_names(places: [Place]) {
 }
 
 // The place is in itself, the world and whatever contains a region that it's within, and no more.
+// It doesn't contain those regions in turn, since a circle could put its places in any region.
 pub spec fn Atlas.records(self, place: Place) -> Bool {
-  @has(place.name) and (every parent in place.within { @has(parent) }) and every region: Text {
-    @contains(region, place.name)
-      == (region == place.name
-        or region == world
-        or any parent in place.within { @contains(region, parent) })
-  }
+  @has(place.name)
+    and (every parent in place.within { @has(parent) and not @contains(place.name, parent) })
+    and every region: Text {
+      @contains(region, place.name)
+        == (region == place.name
+          or region == world
+          or any parent in place.within { @contains(region, parent) })
+    }
 }
 
 fn Atlas.add(edit self, place: Place) {
   require not @has(place.name), place.within.all(parent => @has(parent))
   claim @records(place)
+  claim every name: Text { @has(name) == (name == place.name or (old self).has(name)) }
   claim every other: Place {
     if (old self).records(other) { @records(other) }
   }

@@ -41,3 +41,29 @@ test "regions can't contain each other" {
     Place { name: "B", within: ["A"] },
   ]) fails :circular("A")
 }
+
+// Whether a chain of one or more `within`s leads from the place to the region.
+fn leads_to(places: [Place], place: Str, region: Str, steps_left: Int) -> Bool {
+  steps_left > 0 and places.any(listed => {
+    listed.name == place and listed.within.any(parent => {
+      parent == region or leads_to(places, parent, region, steps_left - 1)
+    })
+  })
+}
+
+test "of all the ways to nest three places, just the circles are refused" {
+  names: List<Text> = ["A", "B", "C"]
+  places = names.map(name => Place { name, within: names.filter(_ => each(false, true)) })
+  if names.any(name => leads_to(places, name, name, names.size)) {
+    expect Atlas(places) fails :circular(_)
+    return
+  }
+
+  atlas = Atlas(places)
+  for region in names {
+    for place in names {
+      expect atlas.contains(region, place)
+        == (region == place or leads_to(places, place, region, names.size))
+    }
+  }
+}
