@@ -85,9 +85,14 @@ pub fn Season.advise(self, film: Film) -> Advice {
 
   claim if succeeds { result.eligible == eligible_entries(result.verdicts) }
 
+  // They stay in order of preference, which the recommendation goes by.
+  claim if succeeds {
+    result.eligible == @entries().filter(entry => is_eligible(film, entry, @atlas))
+  }
+
   claim if succeeds {
     every entry in result.eligible {
-      any risk in result.festival_risks { risk.festival.name == entry.festival.name }
+      any risk in result.festival_risks { risk.festival == entry.festival }
     }
   }
 
@@ -111,19 +116,27 @@ pub fn Season.advise(self, film: Film) -> Advice {
   }
 
   @check_film(film)
-  verdicts = @entries().map(entry => Verdict { entry, refusals: refusals(film, entry, @atlas) })
+  verdicts = judge(film, @entries(), @atlas)
   eligible = eligible_entries(verdicts)
-  open_festivals = @festivals.filter(festival => eligible.any(entry => entry.is_at(festival)))
   recommendation = recommend(eligible, @atlas)
   Advice {
     verdicts,
     eligible,
     showing_risks: film.planned_showings.map(showing => showing_risk(showing, eligible, @atlas)),
-    festival_risks: open_festivals.map(festival => festival_risk(festival, eligible, @atlas)),
+    festival_risks: @festival_risks(eligible),
     recommendation,
     timings: film.planned_showings.map(showing => timing(showing, recommendation.entries, @atlas)),
     doubts: find_doubts(film, eligible, @atlas),
   }
+}
+
+fn judge(film: Film, entries: [Entry], atlas: Atlas) -> List<Verdict> {
+  claim result.map(verdict => verdict.entry) == entries
+  claim every verdict in result { verdict.refusals == refusals(film, verdict.entry, atlas) }
+  claim result.filter(verdict => verdict.refusals.is_empty()).map(verdict => verdict.entry)
+    == entries.filter(entry => is_eligible(film, entry, atlas))
+
+  entries.map(entry => Verdict { entry, refusals: refusals(film, entry, atlas) })
 }
 
 fn eligible_entries(verdicts: [Verdict]) -> List<Entry> {
@@ -135,10 +148,32 @@ fn eligible_entries(verdicts: [Verdict]) -> List<Entry> {
   verdicts.filter(verdict => verdict.refusals.is_empty()).map(verdict => verdict.entry)
 }
 
+// A festival that the film can't enter won't show it, so that one is no risk.
+fn Season.festival_risks(self, eligible: [Entry]) -> List<FestivalRisk> {
+  proved require every entry in eligible { @festivals.has(entry.festival) }
+  claim every entry in eligible {
+    any risk in result { risk.festival == entry.festival }
+  }
+
+  claim every risk in result {
+    any entry in eligible { entry.is_at(risk.festival) }
+  }
+
+  claim every risk in result { risk == festival_risk(risk.festival, eligible, @atlas) }
+
+  @festivals
+    .filter(festival => eligible.any(entry => entry.is_at(festival)))
+    .map(festival => festival_risk(festival, eligible, @atlas))
+}
+
 // Every category of every festival, in order of preference.
 pub fn Season.entries(self) -> List<Entry> {
+  claim result.map(entry => (entry.festival.value, entry.category.value))
+    == @festivals.flat_map(festival => festival.categories.map(category => (festival, category)))
+
+  // No film is judged by one festival's dates and another's category.
   claim every entry in result {
-    any festival in @festivals { festival.name == entry.festival.name }
+    @festivals.has(entry.festival) and entry.festival.categories.has(entry.category)
   }
 
   claim every festival in @festivals {
