@@ -19,6 +19,7 @@ pub spec fn disqualifies(festival: Festival, entry: Entry, atlas: Atlas) -> Bool
 // The area whose premiere the entry would lose to this showing, if any.
 pub fn lost_to_showing(showing: Showing, entry: Entry, atlas: Atlas) -> Text? {
   claim (result is not none) == spoils(showing.date, showing.audience, entry, atlas)
+  claim if result is some(area) { entry.loses(area, showing.audience, atlas) }
 
   if showing.date > entry.festival.last_day { return none }
   entry.premiere_lost_to(showing.audience, atlas)
@@ -27,6 +28,9 @@ pub fn lost_to_showing(showing: Showing, entry: Entry, atlas: Atlas) -> Text? {
 // The area whose premiere the entry would lose if this festival showed the film, if any.
 pub fn lost_to_festival(festival: Festival, entry: Entry, atlas: Atlas) -> Text? {
   claim (result is not none) == disqualifies(festival, entry, atlas)
+  claim if result is some(area) {
+    any audience in festival.audiences { entry.loses(area, audience, atlas) }
+  }
 
   if festival.first_day > entry.festival.last_day or entry.is_at(festival) { return none }
 
@@ -48,6 +52,7 @@ pub fn showing_risk(showing: Showing, entries: [Entry], atlas: Atlas) -> Showing
   claim result.showing == showing
   claim result.losses.map(loss => loss.entry)
     == entries.filter(entry => spoils(showing.date, showing.audience, entry, atlas))
+  claim every loss in result.losses { loss.entry.loses(loss.area, showing.audience, atlas) }
 
   losses =
     entries.filter_map(entry => Loss { entry, area: try lost_to_showing(showing, entry, atlas) })
@@ -59,6 +64,9 @@ pub fn festival_risk(festival: Festival, entries: [Entry], atlas: Atlas) -> Fest
   claim result.festival == festival
   claim result.losses.map(loss => loss.entry)
     == entries.filter(entry => disqualifies(festival, entry, atlas))
+  claim every loss in result.losses {
+    any audience in festival.audiences { loss.entry.loses(loss.area, audience, atlas) }
+  }
 
   losses =
     entries.filter_map(entry => Loss { entry, area: try lost_to_festival(festival, entry, atlas) })

@@ -19,6 +19,20 @@ pub type Refusal =
 // Every rule of the category and its festival that the film breaks.
 pub fn refusals(film: Film, entry: Entry, atlas: Atlas) -> List<Refusal> {
   claim result.is_empty() == is_eligible(film, entry, atlas)
+  claim every refusal in result { is_justified(refusal, film, entry, atlas) }
+
+  // No reason is held back, though a showing is blamed for just one of the areas that it used up.
+  claim every refusal: Refusal {
+    if refusal is not :already_shown(_, _) and is_justified(refusal, film, entry, atlas) {
+      result.has(refusal)
+    }
+  }
+
+  claim every showing in film.past_showings {
+    if entry.excludes(showing.audience, atlas) {
+      any refusal in result { refusal is :already_shown(name, _) and name == showing.name }
+    }
+  }
 
   time_refusals(film.running_time, entry.category)
     + age_refusals(film.makers, entry.category, entry.festival.ages_on)
@@ -31,6 +45,38 @@ pub spec fn is_eligible(film: Film, entry: Entry, atlas: Atlas) -> Bool {
     and fits_ages(film.makers, entry.category, entry.festival.ages_on)
     and fits_jobs(film.adult_jobs, entry.category)
     and is_premiere(film, entry, atlas)
+}
+
+// The category has this rule, the film breaks it, and the names and numbers given are the real
+// ones.
+pub spec fn is_justified(refusal: Refusal, film: Film, entry: Entry, atlas: Atlas) -> Bool {
+  category = entry.category
+  date = entry.festival.ages_on
+  match refusal {
+    :too_short(limit) => category.min_time == limit and film.running_time.seconds < limit.seconds
+    :too_long(limit) => category.max_time == limit and film.running_time.seconds > limit.seconds
+    :not_born(name) => (category.min_age is not none or category.max_age is not none)
+      and any maker in film.makers { maker.name == name and not maker.has_turned(0, date) }
+    :too_young(name, age, limit) => category.age_of is :every_maker
+      and category.min_age == limit
+      and age < limit
+      and is_aged(film.makers, name, age, date)
+    :too_old(name, age, limit) =>
+      category.max_age == limit and age > limit and is_aged(film.makers, name, age, date)
+    :nobody_old_enough(limit) => category.age_of is :oldest_maker
+      and category.min_age == limit
+      and every maker in film.makers { not maker.has_turned(limit, date) }
+    :adult_job(job) => film.adult_jobs.has(job) and not fits_jobs([job], category)
+    :already_shown(name, area) => any showing in film.past_showings {
+      showing.name == name and entry.loses(area, showing.audience, atlas)
+    }
+  }
+}
+
+spec fn is_aged(makers: [Maker], name: Text, age: Int, date: Date) -> Bool {
+  age >= 0 and any maker in makers {
+    maker.name == name and maker.has_turned(age, date) and not maker.has_turned(age + 1, date)
+  }
 }
 
 spec fn fits_time(time: RunningTime, category: Category) -> Bool {

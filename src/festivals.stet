@@ -72,9 +72,16 @@ pub spec fn Entry.excludes(self, audience: Audience, atlas: Atlas) -> Bool {
   any area in @festival.premiere_in + @category.premiere_in { audience.counts_in(area, atlas) }
 }
 
+// Whether the entry needs the premiere in this area, and a showing to this audience uses it up.
+pub spec fn Entry.loses(self, area: Text, audience: Audience, atlas: Atlas) -> Bool {
+  (@festival.premiere_in.has(area) or @category.premiere_in.has(area))
+    and audience.counts_in(area, atlas)
+}
+
 // The first area whose premiere this entry needs, and a showing to this audience would use up.
 pub fn Entry.premiere_lost_to(self, audience: Audience, atlas: Atlas) -> Text? {
   claim (result is not none) == @excludes(audience, atlas)
+  claim if result is some(area) { @loses(area, audience, atlas) }
 
   @festival.premiere_in.first_where(area => audience.counts_in(area, atlas))
     else @category.premiere_in.first_where(area => audience.counts_in(area, atlas))

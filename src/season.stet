@@ -80,6 +80,7 @@ pub fn Season.advise(self, film: Film) -> Advice {
   claim if succeeds {
     every verdict in result.verdicts {
       verdict.refusals.is_empty() == is_eligible(film, verdict.entry, @atlas)
+        and verdict.refusals == refusals(film, verdict.entry, @atlas)
     }
   }
 

@@ -12,6 +12,11 @@ pub data Timing { showing: Showing, waits_for: Entry? }
 pub fn timing(showing: Showing, entries: [Entry], atlas: Atlas) -> Timing {
   claim result.showing == showing
 
+  // It waits for one of the entries, which it would spoil if it went ahead as planned.
+  claim if result.waits_for is some(entry) {
+    entries.has(entry) and spoils(showing.date, showing.audience, entry, atlas)
+  }
+
   // Following the advice costs no entry.
   claim every date: Date {
     if result.allows(date) {
@@ -32,5 +37,11 @@ pub fn timing(showing: Showing, entries: [Entry], atlas: Atlas) -> Timing {
 
 // Whether the advice lets the showing be held on this date. It never moves one earlier.
 pub fn Timing.allows(self, date: Date) -> Bool {
+  // This is how the report puts it: "can go ahead on", or "should wait until after".
+  claim if @waits_for is none { result == (date >= @showing.date) }
+  claim if @waits_for is some(entry) and entry.festival.last_day >= @showing.date {
+    result == (date > entry.festival.last_day)
+  }
+
   date >= @showing.date and not (@waits_for is some(entry) and date <= entry.festival.last_day)
 }
