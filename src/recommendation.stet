@@ -22,6 +22,15 @@ pub fn recommend(candidates: [Entry], atlas: Atlas) -> Recommendation {
   // A candidate is taken, or gives way to one that comes before it.
   claim every at in 0..candidates.size { is_settled(candidates, at, result.entries, atlas) }
 
+  // It's listed as left out, unless it or an earlier category of its festival was taken.
+  claim every at in 0..candidates.size {
+    is_accounted_for(candidates, at, result.entries, result.left_out)
+  }
+
+  claim every left in result.left_out {
+    candidates.has(left.entry) and stands_in_way(left.obstacle, left.entry, result.entries, atlas)
+  }
+
   var entries = List<Entry>(), left_out = List<LeftOut>()
   for done, entry in candidates {
     invariant every chosen in entries { candidates[..done].has(chosen) }
@@ -56,12 +65,33 @@ spec fn is_settled(candidates: [Entry], at: Int, entries: [Entry], atlas: Atlas)
   }
 }
 
+spec fn is_accounted_for(
+  candidates: [Entry],
+  at: Int,
+  entries: [Entry],
+  left_out: [LeftOut],
+) -> Bool {
+  0 <= at < candidates.size
+    and ((any left in left_out { left.entry == candidates[at] }) or any chosen in entries {
+      candidates[..at + 1].has(chosen) and chosen.festival.name == candidates[at].festival.name
+    })
+}
+
+// The obstacle is a chosen entry, and it says rightly which of the two would spoil the other.
+spec fn stands_in_way(obstacle: Obstacle, entry: Entry, chosen: [Entry], atlas: Atlas) -> Bool {
+  match obstacle {
+    :would_spoil(rival) => chosen.has(rival) and disqualifies(entry.festival, rival, atlas)
+    :spoiled_by(rival) => chosen.has(rival) and disqualifies(rival.festival, entry, atlas)
+  }
+}
+
 spec fn clash(one: Entry, other: Entry, atlas: Atlas) -> Bool {
   disqualifies(one.festival, other, atlas) or disqualifies(other.festival, one, atlas)
 }
 
 fn find_obstacle(entry: Entry, chosen: [Entry], atlas: Atlas) -> Obstacle? {
   claim (result is not none) == any rival in chosen { clash(rival, entry, atlas) }
+  claim if result is some(obstacle) { stands_in_way(obstacle, entry, chosen, atlas) }
 
   for rival in chosen {
     if lost_to_festival(entry.festival, rival, atlas) is not none { return :would_spoil(rival) }
