@@ -1,7 +1,7 @@
 // Finds screenings whose place is too vague to be sure of the advice. One "in England" doesn't
 // count in London, but may have been there.
 
-import ./festivals { Entry }
+import ./festivals { Entry, Festival }
 import ./films { Film }
 import ./places { Atlas }
 import ./showings { Audience }
@@ -11,27 +11,86 @@ pub data Doubt { showing: Text, place: Text, area: Text }
 
 // Looks at the film's own showings, and at those of the entries' festivals.
 pub fn find_doubts(film: Film, entries: [Entry], atlas: Atlas) -> List<Doubt> {
-  var areas = Set<Text>(), showings = List<(Text, Audience)>()
-  for showing in film.past_showings + film.planned_showings {
-    showings.push((showing.name, showing.audience))
+  claim every doubt: Doubt {
+    result.has(doubt)
+      == (is_shown(doubt.showing, :screening(doubt.place), film, entries)
+        and is_needed(doubt.area, entries)
+        and is_partly_in(doubt.place, doubt.area, atlas))
   }
 
-  for entry in entries {
-    areas.extend(entry.festival.premiere_in + entry.category.premiere_in)
-    for audience in entry.festival.audiences {
-      showings.push_unique((entry.festival.name, audience))
+  areas = premiere_areas(entries)
+  named_showings(film, entries)
+    .flat_map(((name, audience)) => doubts_in(name, audience, areas, atlas))
+}
+
+// A past showing, a planned one or an entry's festival has this name and this audience.
+spec fn is_shown(name: Text, audience: Audience, film: Film, entries: [Entry]) -> Bool {
+  (any past in film.past_showings { past.name == name and past.audience == audience })
+    or (any planned in film.planned_showings {
+      planned.name == name and planned.audience == audience
+    })
+    or any entry in entries {
+      entry.festival.name == name and entry.festival.audiences.has(audience)
     }
+}
+
+spec fn is_needed(area: Text, entries: [Entry]) -> Bool {
+  any entry in entries {
+    entry.festival.premiere_in.has(area) or entry.category.premiere_in.has(area)
+  }
+}
+
+spec fn is_partly_in(place: Text, area: Text, atlas: Atlas) -> Bool {
+  not atlas.contains(area, place)
+    and any part: Text { atlas.contains(area, part) and atlas.contains(place, part) }
+}
+
+fn named_showings(film: Film, entries: [Entry]) -> List<(Text, Audience)> {
+  claim every name: Text, audience: Audience {
+    result.has((name, audience)) == is_shown(name, audience, film, entries)
   }
 
-  var doubts = List<Doubt>()
-  for (showing, audience) in showings {
-    :screening(place) = audience else continue
-    for area in areas {
-      if not atlas.contains(area, place) and atlas.overlap(area, place) {
-        doubts.push(Doubt { showing, place, area })
-      }
+  var showings =
+    (film.past_showings + film.planned_showings).map(showing => (showing.name, showing.audience))
+  for done, entry in entries {
+    invariant every name: Text, audience: Audience {
+      showings.has((name, audience)) == is_shown(name, audience, film, entries[..done])
     }
+
+    add_festival(edit showings, entry.festival)
   }
 
-  doubts
+  showings
+}
+
+// A festival has an entry for each of its categories, but is only asked about once.
+fn add_festival(edit showings: List<(Text, Audience)>, festival: Festival) {
+  claim every name: Text, audience: Audience {
+    showings.has((name, audience))
+      == ((old showings).has((name, audience))
+        or (name == festival.name and festival.audiences.has(audience)))
+  }
+
+  for audience in festival.audiences { showings.push_unique((festival.name, audience)) }
+}
+
+fn premiere_areas(entries: [Entry]) -> List<Text> {
+  claim every area: Text { result.has(area) == is_needed(area, entries) }
+
+  Set.of(entries.flat_map(entry => entry.festival.premiere_in + entry.category.premiere_in)).keys()
+}
+
+fn doubts_in(showing: Text, audience: Audience, areas: [Text], atlas: Atlas) -> List<Doubt> {
+  claim every doubt: Doubt {
+    result.has(doubt)
+      == (doubt.showing == showing
+        and audience == :screening(doubt.place)
+        and areas.has(doubt.area)
+        and is_partly_in(doubt.place, doubt.area, atlas))
+  }
+
+  :screening(place) = audience else return []
+  areas
+    .filter(area => not atlas.contains(area, place) and atlas.overlap(area, place))
+    .map(area => Doubt { showing, place, area })
 }

@@ -1,3 +1,4 @@
+import ./festivals { Category, Festival }
 import ./samples { day, festival_in, sample_atlas, sample_film }
 import ./showings { Showing }
 
@@ -22,4 +23,26 @@ test "a festival's own place can be too vague" {
     + festival_in("London", "2027-05-14", "2027-05-16", ["London"]).entries()
   expect find_doubts(sample_film(), entries, sample_atlas())
     == [Doubt { showing: "UK", place: "UK", area: "London" }]
+}
+
+test "every showing, past or planned, is set against every festival's and category's areas" {
+  date = day("2026-12-01")
+  film = Film {
+    ..sample_film(),
+    past_showings: [
+      Showing { name: "Preview", date, audience: :private },
+      Showing { name: "Fair", date, audience: :screening("England") },
+    ],
+    planned_showings: [Showing { name: "Tour", date, audience: :screening("Ireland") }],
+  }
+
+  chicago = Festival {
+    ..festival_in("Chicago", "2027-05-14", "2027-05-16", ["London"]),
+    categories: [Category { name: "Open" }, Category { name: "New", premiere_in: ["Belfast"] }],
+  }
+
+  expect find_doubts(film, chicago.entries(), sample_atlas()) == [
+    Doubt { showing: "Fair", place: "England", area: "London" },
+    Doubt { showing: "Tour", place: "Ireland", area: "Belfast" },
+  ]
 }

@@ -116,6 +116,8 @@ pub fn Season.advise(self, film: Film) -> Advice {
     )
   }
 
+  claim if succeeds { result.doubts == find_doubts(film, result.eligible, @atlas) }
+
   @check_film(film)
   verdicts = judge(film, @entries(), @atlas)
   eligible = eligible_entries(verdicts)
