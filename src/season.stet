@@ -109,6 +109,10 @@ pub fn Season.advise(self, film: Film) -> Advice {
   }
 
   claim if succeeds { result.recommendation == recommend(result.eligible, @atlas) }
+  claim if succeeds {
+    every entry in result.recommendation.entries { is_eligible(film, entry, @atlas) }
+  }
+
   claim if succeeds { are_compatible(result.recommendation.entries, @atlas) }
   claim if succeeds {
     result.timings == film.planned_showings.map(

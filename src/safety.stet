@@ -1,0 +1,74 @@
+// What must never happen to a teacher who follows the advice: that a recommended entry has lost its
+// premiere by the day it's shown. These claims don't use the library's own ideas of eligible,
+// spoiled and compatible, so that they can't share a mistake in those.
+
+import time { Date }
+import ./festivals { Entry }
+import ./films { Film }
+import ./places { Atlas }
+import ./season { Season }
+import ./showings { Audience }
+
+pub proof fn no_premiere_is_already_lost(season: Season, film: Film) {
+  claim if season.advise(film) returns advice {
+    every entry in advice.recommendation.entries {
+      every past in film.past_showings { keeps_premiere(entry, past.audience, season.atlas) }
+    }
+  }
+}
+
+pub proof fn no_premiere_is_lost_to_a_festival(season: Season, film: Film) {
+  claim if season.advise(film) returns advice {
+    every i, entry in advice.recommendation.entries {
+      every j, other in advice.recommendation.entries {
+        if i != j and other.festival.first_day <= entry.festival.last_day {
+          every audience in other.festival.audiences {
+            keeps_premiere(entry, audience, season.atlas)
+          }
+        }
+      }
+    }
+  }
+}
+
+pub proof fn no_premiere_is_lost_to_a_planned_showing(season: Season, film: Film, date: Date) {
+  claim if season.advise(film) returns advice {
+    advice.timings.size == film.planned_showings.size
+      and every at, planned in film.planned_showings {
+        every entry in advice.recommendation.entries {
+          if advice.timings[at].allows(date) and date <= entry.festival.last_day {
+            keeps_premiere(entry, planned.audience, season.atlas)
+          }
+        }
+      }
+  }
+}
+
+// Recommending nothing would keep all of those, so that happens only if no category is open.
+pub proof fn an_eligible_film_is_entered(season: Season, film: Film) {
+  claim if season.advise(film) returns advice {
+    advice.recommendation.entries.is_empty()
+      == every verdict in advice.verdicts { not verdict.refusals.is_empty() }
+  }
+}
+
+spec fn keeps_premiere(entry: Entry, audience: Audience, atlas: Atlas) -> Bool {
+  opaque
+
+  claim result == not entry.excludes(audience, atlas)
+
+  (every area in entry.festival.premiere_in { not reaches(audience, area, atlas) })
+    and every area in entry.category.premiere_in { not reaches(audience, area, atlas) }
+}
+
+// Whether the public can watch from somewhere that's known to be in the area.
+spec fn reaches(audience: Audience, area: Text, atlas: Atlas) -> Bool {
+  match audience {
+    :screening(place) => atlas.contains(area, place)
+    :online => true
+    :online_in(regions) => any region in regions {
+      any part: Text { atlas.contains(area, part) and atlas.contains(region, part) }
+    }
+    :private => false
+  }
+}
