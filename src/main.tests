@@ -49,6 +49,19 @@ test "a mistake in the file is named, and nothing is advised" with scenarios {
   })
 }
 
+test "a wrong or repeated name is explained, and nothing is advised" with scenarios {
+  with_tool(() => {
+    expect run_edited(`["animation"]`, `["animating"]`)
+      == refused(`Leeds Clay Day: "animating" isn't in the list of jobs`)
+    expect run_edited("Leeds Clay Day", "zagreb junior")
+      == refused(`there's already a festival called "Zagreb Junior"`)
+    expect run_edited(`"name": "Leeds",`, `"name": "london",`)
+      == refused(`there's already a place called "london"`)
+    expect run_edited(`"name": "Europe"`, `"name": "Europe", "within": ["UK"]`)
+      == refused(`the regions around "Europe" contain each other in a circle`)
+  })
+}
+
 test "the report asks about a vague place" with scenarios {
   with_tool(() => {
     printed = run_edited(`"screening": "Leeds"`, `"screening": "Europe"`).stdout

@@ -20,3 +20,9 @@ diff "$examples/club.txt" out
 echo '{' > broken.json
 expect_exit 1 "$PROGRAM" broken.json
 expect_exit 2 "$PROGRAM" missing.json
+expect_exit 2 "$PROGRAM" --no-such-option
+
+# A report that's lost mustn't look like success.
+if [ -e /dev/full ]; then
+  expect_exit 3 sh -c '"$PROGRAM" "$1" > /dev/full' sh "$examples/club.json"
+fi
