@@ -39,3 +39,7 @@ The spec doesn't settle these. Each says what the program does until the owner d
   an entry from being recommended. It's told to wait instead.
 - A maker who was born after a festival's reference date has no age there, and fails any age limit.
 - Each film is judged by itself. Showing one never affects another.
+- Two places, jobs, festivals or categories of one festival can't have names that differ only in
+  case, or in spaces at either end.
+- A more exact place is only asked for if a category that the film is eligible for needs that area.
+- "Enter" lists festivals by their first day, and those on the same day in order of preference.

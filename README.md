@@ -56,24 +56,51 @@ which has all that the report prints, as data. See src/season.stet, and examples
 whole program. The library reads no files and no clock.
 
 ## What's proved and what's tested
-Proved, about the `Advice` that the library returns:
-- A place is in itself, the world and whatever contains a region that it's listed within, and in
-  nothing else. A screening counts in just those regions, an unrestricted posting everywhere, a
-  restricted one wherever it can be watched, and a private showing nowhere.
-- Every category gets a verdict. It's "eligible" exactly when the film meets the rules on running
-  time, adults' jobs, premieres, and ages on that festival's reference date.
-- Each planned showing, and each festival that the film could enter, is listed with exactly the
-  eligible entries that it would spoil.
-- Recommended entries are eligible, are at different festivals, and never disqualify each other. An
-  eligible entry is passed over only for a recommended one that clashes with it or is at the same
-  festival.
-- A planned showing that waits as advised spoils no recommended entry, and would spoil one on each
-  day that it's told to wait.
+Proved, about the library's `Atlas`, `Season` and `Advice`:
+- **Names.** A season or a film is refused exactly when it mentions a place or a job that isn't
+  listed, or repeats the name of a job, a festival or one festival's category. A list of places is
+  refused if a region in it isn't listed, or if regions contain each other in a circle.
+- **Places.** An atlas has the listed places, the world and no others. A place is in itself, the
+  world and whatever contains a region that it's listed within, and in nothing else. A screening
+  counts in just those regions, an unrestricted posting everywhere, a restricted one in each area
+  that shares a listed place with its regions, and a private showing nowhere.
+- **Verdicts.** Each festival's own categories get a verdict, in the file's order. It's "eligible"
+  exactly when the film meets the rules on running time, adults' jobs, premieres, and ages on that
+  festival's reference date. Every broken rule is given, and each reason is true, with the right
+  names, ages and limits. A past showing is blamed for one of the premieres that it used up.
+- **Clashes.** Each planned showing, and each festival that the film could enter, is listed with
+  exactly the eligible entries that it would spoil. The area that's named is one whose premiere the
+  entry needs, and in which that showing counts.
+- **Entries.** Recommended entries are eligible, are at different festivals, and never disqualify
+  each other. There's at least one if any category is open. An eligible entry is passed over only
+  for a recommended one that comes before it in the file, and clashes with it or is at the same
+  festival. Unless an earlier category of its festival was taken, it's listed as left out, with a
+  recommended entry and a true account of which would spoil the other.
+- **Waiting.** A planned showing that waits as advised spoils no recommended entry, and would spoil
+  one on each day that it's told to wait. The entry that it waits for is a recommended one.
+- **Vague places.** A more exact place is asked for exactly when a screening's place is partly, and
+  not wholly, in an area whose premiere an eligible entry needs. That covers past showings, planned
+  ones, and the festivals that the film could enter.
+- **Following the advice loses no premiere** to a past showing, a planned one or another
+  recommended festival. src/safety.stet says that apart from the rules above.
 
-Only tested: reading the file, refusing misspelled names and accepting right ones, that
-preference follows the file's order, the reasons given for a refusal or a clash, the "Leave out"
-list, the request for a more exact place, and the report's wording. The advice is also compared
-with a slow model on generated seasons.
+Where the proofs stop:
+- They're about calls that return. That the program doesn't crash or hang is only tested.
+- They know only what's in the file. A vague screening is taken to be outside the area that you're
+  asked about, and two regions overlap only if a place is listed in both.
+- They cover the advice from `Season.advise`. The modules beneath it take names on trust.
+
+Checked at run time, whenever such a value is read or made: that a festival doesn't end before it
+starts, that no minimum is above its maximum or age limit below 0, and that there's at least one
+maker, audience, category and region for a restricted posting.
+
+Only tested:
+- Reading the file, including that a misspelled or forgotten field is refused.
+- That a good list of places is accepted and one with a repeated name isn't, and which name an
+  error blames.
+- The command and its report: the wording, the order of the lines, and that they match the advice.
+
+The advice is also compared with a slow model on generated seasons.
 
 The recommendation follows your order, and needn't be the largest possible set. A film takes about
 a second against 600 festivals in 600 towns, and half a minute against 2,000.
