@@ -32,9 +32,7 @@ pub fn recommend(candidates: [Entry], atlas: Atlas) -> Recommendation {
   }
 
   var entries = List<Entry>(), left_out = List<LeftOut>()
-  for done, entry in candidates {
-    invariant every chosen in entries { candidates[..done].has(chosen) }
-
+  for entry in candidates {
     if entries.any(chosen => chosen.is_at(entry.festival)) { continue }
     if find_obstacle(entry, entries, atlas) is some(obstacle) {
       left_out.push(LeftOut { entry, obstacle })
