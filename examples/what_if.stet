@@ -1,11 +1,8 @@
-// Uses the library directly, to ask when a film can be posted online.
+// Uses the library directly, to ask when a film can be posted online. It's imported by name, so
+// this sees only what another project would.
 
+import eligibility { Atlas, Category, Festival, Film, Maker, Place, RunningTime, Season, Showing }
 import time { Date }
-import /src/festivals { Category, Festival }
-import /src/films { Film, Maker, RunningTime }
-import /src/places { Atlas, Place }
-import /src/season { Season }
-import /src/showings { Showing }
 
 fn date(text: Str) -> Date {
   Date.parse(text) else panic("this example's dates are valid")
