@@ -51,9 +51,12 @@ Start from a copy of examples/club.json. It has four lists. Fields marked ? can 
 NOTES.md has the finer points, such as festivals that overlap.
 
 ## The library
+In another project, run `stet add DIR club/eligibility`, where DIR is this folder, and then write
+`import club/eligibility`.
+
 `Season(Atlas(places), jobs, festivals).advise(film)` checks the names and returns an `Advice`,
-which has all that the report prints, as data. See src/season.stet, and examples/what_if.stet for a
-whole program. The library reads no files and no clock.
+which has all that the report prints, as data. eligibility.stet lists the types, and
+examples/what_if.stet is a whole program. The library reads no files and no clock.
 
 ## What's proved and what's tested
 Proved, about the library's `Atlas`, `Season` and `Advice`:

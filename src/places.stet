@@ -39,7 +39,7 @@ pub type Atlas { regions_of: Map<Text, Set<Text>> }
   }
 
 // Builds an atlas from places in any order.
-pub fn Atlas.new(places: [Place]) -> Atlas {
+pub fn Atlas.new(places: [Place]) -> Atlas fails AtlasError {
   claim if succeeds {
     every place in places { result.records(place) }
   }

@@ -41,7 +41,7 @@ pub fn Season.new(
   take atlas: Atlas,
   take jobs: List<Text>,
   take festivals: List<Festival>,
-) -> Season {
+) -> Season fails NameError {
   claim if succeeds {
     result.festivals == old festivals
       and result.jobs == old jobs
@@ -74,7 +74,7 @@ pub data Advice {
   doubts: List<Doubt>,    // screenings that need a more exact place
 }
 
-pub fn Season.advise(self, film: Film) -> Advice {
+pub fn Season.advise(self, film: Film) -> Advice fails NameError {
   claim succeeds == is_valid_film(film, @atlas, @jobs)
   claim if succeeds { result.verdicts.map(verdict => verdict.entry) == @entries() }
   claim if succeeds {
