@@ -59,9 +59,26 @@ def advise(club):
     return report, resource.getrusage(resource.RUSAGE_CHILDREN).ru_utime - before
 
 
+def screened(number):
+    return {"screening": town(number)}
+
+
+def toured(number):
+    return {"screening": country(number)}
+
+
 def streamed(number):
     return {"online_in": [country(number)]}
 
+
+# Towns that no showing or rule mentions change nothing, and cost no more than reading them does.
+for audience in [screened, toured, streamed]:
+    short_report, short_seconds = advise(club(towns=200, festivals=100, films=40, audience=audience))
+    report, seconds = advise(club(towns=5000, festivals=100, films=40, audience=audience))
+    assert report == short_report, audience.__name__
+    assert seconds < 3 * short_seconds + 1, (
+        f"{audience.__name__}: {short_seconds:.1f} s with 200 towns, {seconds:.1f} s with 5,000"
+    )
 
 report, seconds = advise(club(towns=5000, festivals=300, films=20, audience=streamed))
 assert report.count("Enter:\n") == 20
