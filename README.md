@@ -105,5 +105,5 @@ Only tested:
 
 The advice is also compared with a slow model on generated seasons.
 
-The recommendation follows your order, and needn't be the largest possible set. A film takes about
-a second against 600 festivals in 600 towns, and half a minute against 2,000.
+The recommendation follows your order, and needn't be the largest possible set. A film takes under
+a second against 2,000 festivals in 2,000 towns.

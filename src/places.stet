@@ -23,8 +23,10 @@ AtlasError is Shown {
   }
 }
 
-// For each place, all the regions that contain it, including itself.
-pub type Atlas { regions_of: Map<Text, Set<Text>> }
+pub type Atlas {
+  regions_of: Map<Text, Set<Text>>,   // for each place, all that contain it, including itself
+  overlapping: Map<Text, Set<Text>>,  // for each region, all that share a place with it
+}
   // The world is in nothing else.
   claim every region: Text { @contains(region, world) == (region == world) }
 
@@ -36,6 +38,11 @@ pub type Atlas { regions_of: Map<Text, Set<Text>> }
   // Whatever is in a region is in every region around that one.
   claim every outer: Text, inner: Text, place: Text {
     if @contains(outer, inner) and @contains(inner, place) { @contains(outer, place) }
+  }
+
+  // Two regions overlap exactly when some place is in both.
+  claim every one: Text, other: Text {
+    @overlap(one, other) == any place: Text { @contains(one, place) and @contains(other, place) }
   }
 
 // Builds an atlas from places in any order.
@@ -52,7 +59,8 @@ pub fn Atlas.new(places: [Place]) -> Atlas fails AtlasError {
   }
 
   check_names(places)
-  var atlas = Atlas { regions_of: Map.of_pairs([(world, Set.of([world]))]) }
+  just_the_world: Map<Text, Set<Text>> = Map.of_pairs([(world, Set.of([world]))])
+  var atlas = Atlas { regions_of: just_the_world, overlapping: just_the_world }
 
   var waiting = copy places
   while waiting.first() is some(first) {
@@ -122,19 +130,38 @@ fn Atlas.add(edit self, place: Place) {
     regions.add_all(@regions_of[parent])
   }
 
+  link_all(edit @overlapping, regions)
   @regions_of[place.name] = regions
+}
+
+// Links each of the names to all of them.
+fn link_all(edit links: Map<Text, Set<Text>>, names: Set<Text>) {
+  claim every one: Text, other: Text {
+    is_linked(links, one, other)
+      == (is_linked(old links, one, other) or (names.has(one) and names.has(other)))
+  }
+
+  for name in names {
+    invariant every one: Text, other: Text {
+      is_linked(links, one, other)
+        == (is_linked(old links, one, other)
+          or (names.has(one) and not _rest.has(one) and names.has(other)))
+    }
+
+    links.get_or_insert(name, Set()).add_all(names)
+  }
+}
+
+fn is_linked(links: Map<Text, Set<Text>>, one: Str, other: Str) -> Bool {
+  links.get(one) is some(linked) and linked.has(other)
 }
 
 pub fn Atlas.has(self, name: Str) -> Bool { @regions_of.has(name) }
 
 // A place contains itself.
 pub fn Atlas.contains(self, region: Str, place: Str) -> Bool {
-  @regions_of.get(place) is some(regions) and regions.has(region)
+  is_linked(@regions_of, place, region)
 }
 
 // Whether some place is in both regions.
-pub fn Atlas.overlap(self, one: Str, other: Str) -> Bool {
-  claim result == any place: Text { @contains(one, place) and @contains(other, place) }
-
-  @regions_of.any((_, regions) => regions.has(one) and regions.has(other))
-}
+pub fn Atlas.overlap(self, one: Str, other: Str) -> Bool { is_linked(@overlapping, one, other) }

@@ -64,6 +64,8 @@ test "of all the ways to nest three places, just the circles are refused" {
     for place in names {
       expect atlas.contains(region, place)
         == (region == place or leads_to(places, place, region, names.size))
+      expect atlas.overlap(region, place)
+        == names.any(part => atlas.contains(region, part) and atlas.contains(place, part))
     }
   }
 }
