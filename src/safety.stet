@@ -50,6 +50,15 @@ pub proof fn an_eligible_film_is_entered(season: Season, film: Film) {
     advice.recommendation.entries.is_empty()
       == every verdict in advice.verdicts { not verdict.refusals.is_empty() }
   }
+
+  // The first recommended entry is eligible, and so has a verdict with no refusals.
+  prove if season.advise(film) returns advice {
+    if advice.recommendation.entries.first() is some(entry) {
+      advice.eligible.has(entry) and any verdict in advice.verdicts {
+        verdict.entry == entry and verdict.refusals.is_empty()
+      }
+    }
+  }
 }
 
 spec fn keeps_premiere(entry: Entry, audience: Audience, atlas: Atlas) -> Bool {

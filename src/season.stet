@@ -97,6 +97,14 @@ pub fn Season.advise(self, film: Film) -> Advice fails NameError {
     }
   }
 
+  // Nobody is warned off by a festival that isn't listed, or that the film can't enter.
+  claim if succeeds {
+    every risk in result.festival_risks {
+      @festivals.has(risk.festival)
+        and any entry in result.eligible { entry.festival.name == risk.festival.name }
+    }
+  }
+
   claim if succeeds {
     every risk in result.festival_risks {
       risk == festival_risk(risk.festival, result.eligible, @atlas)
@@ -163,7 +171,7 @@ fn Season.festival_risks(self, eligible: [Entry]) -> List<FestivalRisk> {
   }
 
   claim every risk in result {
-    any entry in eligible { entry.is_at(risk.festival) }
+    @festivals.has(risk.festival) and any entry in eligible { entry.is_at(risk.festival) }
   }
 
   claim every risk in result { risk == festival_risk(risk.festival, eligible, @atlas) }
