@@ -37,6 +37,13 @@ Start from a copy of examples/club.json. It has four lists. Fields marked ? can 
 
 - **List festivals, and their categories, with your favourite first.** When two clash, the one
   that's listed first is recommended.
+- **Keep the file up to date,** since the program doesn't know today's date or what you've entered.
+  - Move a festival that you've entered to the top, and keep it until its last day has passed, even
+    if entries have closed. Once it's out of the file, no showing is told to wait for it.
+  - Take out one that's over, or that closed before you entered.
+  - When a festival or a planned showing has shown the film, move that to `past_showings`.
+- **List each place within every region that a festival cares about.** The program knows no
+  geography, and won't warn you. Leeds isn't in England unless the file says so.
 - A category has a `name`, and any of these. Limits include their own value.
   - `min_time`, `max_time`, `min_age` and `max_age`
   - `age_of`: `"every_maker"` (the default) or `"oldest_maker"`
@@ -72,8 +79,8 @@ Proved, about the library's `Atlas`, `Season` and `Advice`:
   festival's reference date. Every broken rule is given, and each reason is true, with the right
   names, ages and limits. A past showing is blamed for one of the premieres that it used up.
 - **Clashes.** Each planned showing, and each festival that the film could enter, is listed with
-  exactly the eligible entries that it would spoil. The area that's named is one whose premiere the
-  entry needs, and in which that showing counts.
+  exactly the eligible entries that it would spoil, and no other festival is. The area that's named
+  is one whose premiere the entry needs, and in which that showing counts.
 - **Entries.** Recommended entries are eligible, are at different festivals, and never disqualify
   each other. There's at least one if any category is open. An eligible entry is passed over only
   for a recommended one that comes before it in the file, and clashes with it or is at the same
@@ -95,13 +102,16 @@ Where the proofs stop:
 
 Checked at run time, whenever such a value is read or made: that a festival doesn't end before it
 starts, that no minimum is above its maximum or age limit below 0, and that there's at least one
-maker, audience, category and region for a restricted posting.
+maker, audience, category and region for a restricted posting. A file that breaks one of those is
+refused, and a program that builds such a value panics.
 
 Only tested:
-- Reading the file, including that a misspelled or forgotten field is refused.
+- Reading the file, including that a misspelled field or a missing required one is refused. An
+  optional one that you forget, such as `premiere_in` or `within`, goes unnoticed.
 - That a good list of places is accepted and one with a repeated name isn't, and which name an
   error blames.
 - The command and its report: the wording, the order of the lines, and that they match the advice.
+- That another project can add the library, and that a long list of places doesn't slow the advice.
 
 The advice is also compared with a slow model on generated seasons.
 
