@@ -1,5 +1,5 @@
 #!/bin/sh
-# Adds the library to a new project, as its users would, and runs the example there.
+# Adds the library to a new project, as its users would, and runs programs that call it.
 set -eu
 project=$(cd "$(dirname "$0")/.." && pwd)
 
@@ -10,9 +10,23 @@ stet new "$caller" tool empty
 cd "$caller"
 stet add "$project" club/eligibility
 
-sed 's#^import eligibility#import club/eligibility#' "$project/examples/what_if.stet" > src/main.stet
-stet run > out
+run_as_caller() {
+  sed 's#^import eligibility#import club/eligibility#' "$project/$1" > src/main.stet
+  stet run > out
+}
+
+run_as_caller examples/what_if.stet
 diff - out <<END
 Enter Under 12s at London Young Reels
 Posting waits until after 2027-05-16
+END
+
+run_as_caller src/fixtures/existing_caller.stet
+diff - out <<END
+age
+yes
+age
+yes
+First
+music
 END
