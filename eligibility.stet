@@ -1,6 +1,6 @@
 // Checks a children's film against festivals' rules, and says what to enter and what to hold back.
 //
-//     advice = Season(Atlas(places), jobs, festivals).advise(film)
+//     advice = Season(Atlas(places), jobs, festivals).advise_on(film, today)
 //
 // These are the types that other projects can use. examples/what_if.stet is a whole program.
 
@@ -12,6 +12,7 @@ import ./src/eligibility
 import ./src/festivals
 import ./src/films
 import ./src/places
+import ./src/progress
 import ./src/recommendation
 import ./src/season
 import ./src/showings
@@ -27,6 +28,7 @@ pub type Regions = showings.Regions
 // The festivals and their rules.
 pub type Season = season.Season
 pub type NameError = season.NameError
+pub type ProgressError = progress.ProgressError
 pub type Festival = festivals.Festival
 pub type Audiences = festivals.Audiences
 pub type Category = festivals.Category
@@ -47,6 +49,7 @@ pub type Advice = season.Advice
 pub type Entry = festivals.Entry
 pub type Verdict = season.Verdict
 pub type Refusal = eligibility.Refusal
+pub type Barrier = progress.Barrier
 pub type ShowingRisk = clashes.ShowingRisk
 pub type FestivalRisk = clashes.FestivalRisk
 pub type Loss = clashes.Loss

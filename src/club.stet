@@ -1,11 +1,13 @@
 // The file that the teacher writes.
 
 import json { Json }
+import time { Date }
 import ./festivals { Festival }
 import ./films { Film }
 import ./places { Place }
 
 pub data Club is Json {
+  today: Date? = none,
   places: List<Place>,
   jobs: List<Text>,
   festivals: List<Festival>,

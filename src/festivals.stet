@@ -8,13 +8,16 @@ import ./showings { Audience }
 
 pub data Festival is Json {
   name: Text,
+  deadline: Date? = none,  // its last day for entries
   first_day: Date,
   last_day: Date,
   audiences: Audiences,          // how it shows the films that it selects
   ages_on: Date,                 // its reference date for the makers' ages
   premiere_in: List<Text> = [],  // areas where a film must be unseen, whatever its category
   categories: Categories,
-} where first_day <= last_day, "last_day is before first_day"
+}
+  where first_day <= last_day, "last_day is before first_day",
+    not (deadline is some(date) and date >= first_day), "deadline isn't before first_day"
 
 pub type Audiences = List<Audience> where not it.is_empty(), "needs at least one audience"
 pub type Categories = List<Category> where not it.is_empty(), "needs at least one category"

@@ -62,6 +62,23 @@ test "a wrong or repeated name is explained, and nothing is advised" with scenar
   })
 }
 
+test "a deadline has to be before the first day, and needs today even with no films"
+    with scenarios {
+  with_tool(() => {
+    first_day = `"first_day": "2027-05-14"`
+    for late in ["2027-05-14", "2027-05-15"] {
+      expect run_edited(first_day, "\"deadline\": \"{late}\", {first_day}")
+        == refused(`line 12: "festivals[0]": deadline isn't before first_day`)
+    }
+
+    undated = example.replace(first_day, `"deadline": "2027-05-13", ` + first_day)
+    for input in [undated, undated.cut_text(`"films"`).0 + `"films": []}`] {
+      expect run_command("", input)
+        == refused(`London Young Reels: a deadline needs "today" to be given`)
+    }
+  })
+}
+
 test "the report asks about a vague place" with scenarios {
   with_tool(() => {
     printed = run_edited(`"screening": "Leeds"`, `"screening": "Europe"`).stdout

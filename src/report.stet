@@ -9,13 +9,15 @@ import ./eligibility { Refusal }
 import ./festivals { Entry }
 import ./films { Film }
 import ./places { Atlas }
+import ./progress { Barrier, check_deadlines }
 import ./recommendation { LeftOut }
 import ./season { Advice, Season, Verdict }
 import ./waiting { Timing }
 
 pub fn for_club(club: Club) -> Text {
   season = Season(Atlas(club.places), club.jobs, club.festivals)
-  club.films.map(film => for_film(film, season.advise(film))).join("\n")
+  check_deadlines(club.festivals, club.today)  // There may be no film to find this mistake.
+  club.films.map(film => for_film(film, season.advise_on(film, club.today))).join("\n")
 }
 
 pub fn for_film(film: Film, advice: Advice) -> Text {
@@ -37,15 +39,21 @@ fn section(title: Str, lines: [Text]) -> List<Text> {
 
 fn label(entry: Entry) -> Text { "{entry.festival.name} / {entry.category.name}" }
 
+fn dated_label(entry: Entry) -> Text { "{entry.festival.first_day}  {label(entry)}" }
+
 fn doubt_line(doubt: Doubt) -> Text {
   "{doubt.showing} is somewhere in {doubt.place}, and is taken to be outside {doubt.area}"
 }
 
 fn verdict_lines(verdict: Verdict) -> List<Text> {
-  if verdict.refusals.is_empty() { return ["yes  {label(verdict.entry)}"] }
-  ["no   {label(verdict.entry)}"]
-    + verdict.refusals.map(refusal => "       {explain(refusal, verdict.entry)}")
+  if verdict.is_eligible() { return ["yes  {label(verdict.entry)}"] }
+
+  var reasons = verdict.refusals.map(refusal => explain(refusal, verdict.entry))
+  if verdict.barrier is some(barrier) { reasons.push(explain_barrier(barrier)) }
+  ["no   {label(verdict.entry)}"] + reasons.map(reason => "       {reason}")
 }
+
+table explain_barrier(barrier: Barrier) -> Str { :entries_closed => "entries have closed" }
 
 fn explain(refusal: Refusal, entry: Entry) -> Text {
   date = entry.festival.ages_on
@@ -84,9 +92,10 @@ fn loss_lines(cause: Str, date: Date, losses: [Loss]) -> List<Text> {
 
 fn entry_lines(entries: [Entry]) -> List<Text> {
   if entries.is_empty() { return ["nothing, since no category is open to this film"] }
-  entries
-    .sorted_by(entry => entry.festival.first_day)
-    .map(entry => "{entry.festival.first_day}  {label(entry)}")
+  entries.sorted_by(entry => entry.festival.first_day).map(entry => {
+    deadline = entry.festival.deadline else return dated_label(entry)
+    "{dated_label(entry)} (by {deadline})"
+  })
 }
 
 fn left_out_line(left_out: LeftOut) -> Text {

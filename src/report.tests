@@ -7,6 +7,10 @@ fn report_on(festivals: [Festival], film: Film = sample_film()) -> Text {
   for_film(film, Season(sample_atlas(), ["editing", "music"], festivals).advise(film))
 }
 
+fn report_as_of(today: Str, festivals: [Festival], film: Film = sample_film()) -> Text {
+  for_film(film, Season(sample_atlas(), ["editing"], festivals).advise_on(film, day(today)))
+}
+
 // The lines below a heading, without the indent that they all have.
 fn lines_under(heading: Str, report: Str) -> List<Text> {
   (_, some(rest)) = report.cut_text("\n{heading}:\n") else return []
@@ -137,4 +141,34 @@ test "every doubt is given, ahead of the advice that depends on it" {
     "",
     "Categories:",
   ]
+}
+
+test "a festival is open through its deadline, closed through its last day, and then not listed" {
+  london = Festival {
+    ..festival_in("London", "2027-05-14", "2027-05-16"),
+    deadline: day("2027-03-01"),
+  }
+
+  expect lines_under("Enter", report_as_of("2027-03-01", [london]))
+    == ["2027-05-14  London / Open (by 2027-03-01)"]
+
+  closed = report_as_of(each("2027-03-02", "2027-05-16"), [london])
+  expect lines_under("Categories", closed) == ["no   London / Open", "       entries have closed"]
+  expect lines_under("Enter", closed) == ["nothing, since no category is open to this film"]
+  expect report_as_of("2027-05-17", [london]).lines()
+    == ["== Snail (5:00) ==", "", "Enter:", "  nothing, since no category is open to this film"]
+}
+
+test "a festival with no deadline closes as it begins, and then pushes no other out" {
+  festivals = [
+    festival_in("Bristol", "2027-03-01", "2027-03-04"),
+    festival_in("London", "2027-05-14", "2027-05-16", ["UK"]),
+  ]
+
+  expect lines_under("Enter", report_as_of("2027-02-28", festivals))
+    == ["2027-03-01  Bristol / Open"]
+
+  begun = report_as_of("2027-03-01", festivals)
+  expect lines_under("Enter", begun) == ["2027-05-14  London / Open"]
+  expect lines_under("Clashes", begun) == []
 }

@@ -9,16 +9,16 @@ import ./places { Atlas }
 import ./season { Season }
 import ./showings { Audience }
 
-pub proof fn no_premiere_is_already_lost(season: Season, film: Film) {
-  claim if season.advise(film) returns advice {
+pub proof fn no_premiere_is_already_lost(season: Season, film: Film, today: Date?) {
+  claim if season.advise_on(film, today) returns advice {
     every entry in advice.recommendation.entries {
       every past in film.past_showings { keeps_premiere(entry, past.audience, season.atlas) }
     }
   }
 }
 
-pub proof fn no_premiere_is_lost_to_a_festival(season: Season, film: Film) {
-  claim if season.advise(film) returns advice {
+pub proof fn no_premiere_is_lost_to_a_festival(season: Season, film: Film, today: Date?) {
+  claim if season.advise_on(film, today) returns advice {
     every i, entry in advice.recommendation.entries {
       every j, other in advice.recommendation.entries {
         if i != j and other.festival.first_day <= entry.festival.last_day {
@@ -31,8 +31,13 @@ pub proof fn no_premiere_is_lost_to_a_festival(season: Season, film: Film) {
   }
 }
 
-pub proof fn no_premiere_is_lost_to_a_planned_showing(season: Season, film: Film, date: Date) {
-  claim if season.advise(film) returns advice {
+pub proof fn no_premiere_is_lost_to_a_planned_showing(
+  season: Season,
+  film: Film,
+  today: Date?,
+  date: Date,
+) {
+  claim if season.advise_on(film, today) returns advice {
     advice.timings.size == film.planned_showings.size
       and every at, planned in film.planned_showings {
         every entry in advice.recommendation.entries {
@@ -45,18 +50,17 @@ pub proof fn no_premiere_is_lost_to_a_planned_showing(season: Season, film: Film
 }
 
 // Recommending nothing would keep all of those, so that happens only if no category is open.
-pub proof fn an_eligible_film_is_entered(season: Season, film: Film) {
-  claim if season.advise(film) returns advice {
+pub proof fn an_eligible_film_is_entered(season: Season, film: Film, today: Date?) {
+  claim if season.advise_on(film, today) returns advice {
     advice.recommendation.entries.is_empty()
-      == every verdict in advice.verdicts { not verdict.refusals.is_empty() }
+      == every verdict in advice.verdicts { not verdict.is_eligible() }
   }
 
-  // The first recommended entry is eligible, and so has a verdict with no refusals.
-  prove if season.advise(film) returns advice {
+  // The first recommended entry is eligible, and so has a verdict that says so.
+  prove if season.advise_on(film, today) returns advice {
     if advice.recommendation.entries.first() is some(entry) {
-      advice.eligible.has(entry) and any verdict in advice.verdicts {
-        verdict.entry == entry and verdict.refusals.is_empty()
-      }
+      advice.eligible.has(entry)
+        and any verdict in advice.verdicts { verdict.entry == entry and verdict.is_eligible() }
     }
   }
 }

@@ -3,6 +3,7 @@
 // A misspelled place would count nowhere, and a misspelled job would slip past a ban. So names are
 // checked here, and the other modules take them on trust.
 
+import time { Date }
 import unicode
 import ./clashes { FestivalRisk, ShowingRisk, festival_risk, showing_risk }
 import ./doubts { Doubt, find_doubts }
@@ -10,6 +11,7 @@ import ./eligibility { Refusal, is_eligible, refusals }
 import ./festivals { Category, Entry, Festival }
 import ./films { Film }
 import ./places { Atlas }
+import ./progress { Barrier, ProgressError, are_valid_deadlines, barrier, check_deadlines, is_over }
 import ./recommendation { Recommendation, are_compatible, recommend }
 import ./showings { Audience }
 import ./waiting { Timing, timing }
@@ -61,12 +63,14 @@ pub fn Season.new(
   season
 }
 
-// An entry is open to the film if there are no refusals.
-pub data Verdict { entry: Entry, refusals: List<Refusal> }
+// A barrier isn't a case of Refusal, since a new case would break programs that match on those.
+pub data Verdict { entry: Entry, refusals: List<Refusal>, barrier: Barrier? = none }
+
+pub fn Verdict.is_eligible(self) -> Bool { @refusals.is_empty() and @barrier is none }
 
 pub data Advice {
-  verdicts: List<Verdict>,             // for every category of every festival
-  eligible: List<Entry>,               // those with no refusals
+  verdicts: List<Verdict>,             // for every category of a festival that isn't over
+  eligible: List<Entry>,               // those with no refusals and no barrier
   showing_risks: List<ShowingRisk>,    // the eligible entries that each planned showing would spoil
   festival_risks: List<FestivalRisk>,  // the same, for each festival that the film could enter
   recommendation: Recommendation,
@@ -74,13 +78,29 @@ pub data Advice {
   doubts: List<Doubt>,    // screenings that need a more exact place
 }
 
+// Advice that goes by no date, and so panics if it's given a deadline. It can't fail for that,
+// since its callers may have listed the failures that they expect.
 pub fn Season.advise(self, film: Film) -> Advice fails NameError {
   claim succeeds == is_valid_film(film, @atlas, @jobs)
-  claim if succeeds { result.verdicts.map(verdict => verdict.entry) == @entries() }
+  claim if succeeds { @advise_on(film, none) returns advice and advice == result }
+
+  @advise_on(film, none) catch ProgressError(e) { panic("{e}, so call advise_on") }
+}
+
+// Advice for the season as it stands today.
+pub fn Season.advise_on(self, film: Film, today: Date?) -> Advice fails NameError | ProgressError {
+  claim succeeds == (is_valid_film(film, @atlas, @jobs) and are_valid_deadlines(@festivals, today))
+  claim if fails NameError(_) { not is_valid_film(film, @atlas, @jobs) }
+  claim if succeeds {
+    result.verdicts.map(verdict => verdict.entry)
+      == @entries().filter(entry => not is_over(entry.festival, today))
+  }
+
   claim if succeeds {
     every verdict in result.verdicts {
       verdict.refusals.is_empty() == is_eligible(film, verdict.entry, @atlas)
         and verdict.refusals == refusals(film, verdict.entry, @atlas)
+        and verdict.barrier == barrier(verdict.entry, today)
     }
   }
 
@@ -88,7 +108,9 @@ pub fn Season.advise(self, film: Film) -> Advice fails NameError {
 
   // They stay in order of preference, which the recommendation goes by.
   claim if succeeds {
-    result.eligible == @entries().filter(entry => is_eligible(film, entry, @atlas))
+    result.eligible == @entries()
+      .filter(entry => not is_over(entry.festival, today))
+      .filter(entry => is_eligible(film, entry, @atlas) and barrier(entry, today) is none)
   }
 
   claim if succeeds {
@@ -131,7 +153,9 @@ pub fn Season.advise(self, film: Film) -> Advice fails NameError {
   claim if succeeds { result.doubts == find_doubts(film, result.eligible, @atlas) }
 
   @check_film(film)
-  verdicts = judge(film, @entries(), @atlas)
+  check_deadlines(@festivals, today)
+  listed = @entries().filter(entry => not is_over(entry.festival, today))
+  verdicts = judge(film, listed, today, @atlas)
   eligible = eligible_entries(verdicts)
   recommendation = recommend(eligible, @atlas)
   Advice {
@@ -145,22 +169,26 @@ pub fn Season.advise(self, film: Film) -> Advice fails NameError {
   }
 }
 
-fn judge(film: Film, entries: [Entry], atlas: Atlas) -> List<Verdict> {
+fn judge(film: Film, entries: [Entry], today: Date?, atlas: Atlas) -> List<Verdict> {
   claim result.map(verdict => verdict.entry) == entries
   claim every verdict in result { verdict.refusals == refusals(film, verdict.entry, atlas) }
-  claim result.filter(verdict => verdict.refusals.is_empty()).map(verdict => verdict.entry)
-    == entries.filter(entry => is_eligible(film, entry, atlas))
+  claim every verdict in result { verdict.barrier == barrier(verdict.entry, today) }
+  claim result.filter(verdict => verdict.is_eligible()).map(verdict => verdict.entry)
+    == entries.filter(entry => is_eligible(film, entry, atlas) and barrier(entry, today) is none)
 
-  entries.map(entry => Verdict { entry, refusals: refusals(film, entry, atlas) })
+  entries.map(entry => Verdict {
+    entry,
+    refusals: refusals(film, entry, atlas),
+    barrier: barrier(entry, today),
+  })
 }
 
 fn eligible_entries(verdicts: [Verdict]) -> List<Entry> {
   claim every entry: Entry {
-    result.has(entry)
-      == verdicts.any(verdict => verdict.entry == entry and verdict.refusals.is_empty())
+    result.has(entry) == verdicts.any(verdict => verdict.entry == entry and verdict.is_eligible())
   }
 
-  verdicts.filter(verdict => verdict.refusals.is_empty()).map(verdict => verdict.entry)
+  verdicts.filter(verdict => verdict.is_eligible()).map(verdict => verdict.entry)
 }
 
 // A festival that the film can't enter won't show it, so that one is no risk.

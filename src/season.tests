@@ -90,3 +90,9 @@ test "names can't be repeated" {
     "Open",
   )
 }
+
+test "a deadline needs today's date" {
+  season = season_of([Festival { ..london(), deadline: day("2027-04-30") }])
+  expect season.advise_on(sample_film(), none) fails :deadline_without_today("London")
+  expect season.advise_on(sample_film(), day("2027-04-30")) succeeds
+}
