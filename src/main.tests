@@ -79,6 +79,14 @@ test "a deadline has to be before the first day, and needs today even with no fi
   })
 }
 
+test "a past showing can be dated today, but no later" with scenarios {
+  with_tool(() => {
+    expect run_edited(`"places"`, `"today": "2026-12-11", "places"`).exit_code == 0
+    expect run_edited(`"places"`, `"today": "2026-12-10", "places"`)
+      == refused(`The Snail Race: "Class preview" is a past showing, but 2026-12-11 is after today`)
+  })
+}
+
 test "the report asks about a vague place" with scenarios {
   with_tool(() => {
     printed = run_edited(`"screening": "Leeds"`, `"screening": "Europe"`).stdout

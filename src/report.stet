@@ -12,6 +12,7 @@ import ./places { Atlas }
 import ./progress { Barrier, check_deadlines }
 import ./recommendation { LeftOut }
 import ./season { Advice, Season, Verdict }
+import ./showings { Showing }
 import ./waiting { Timing }
 
 pub fn for_club(club: Club) -> Text {
@@ -22,6 +23,7 @@ pub fn for_club(club: Club) -> Text {
 
 pub fn for_film(film: Film, advice: Advice) -> Text {
   var lines: List<Text> = ["== {film.title} ({film.running_time}) =="]
+  lines += section("Bring up to date", advice.overdue.map(overdue_line))
   lines += section("Give a more exact place", advice.doubts.map(doubt_line))
   lines += section("Categories", advice.verdicts.flat_map(verdict_lines))
   lines += section("Clashes", clash_lines(advice))
@@ -40,6 +42,10 @@ fn section(title: Str, lines: [Text]) -> List<Text> {
 fn label(entry: Entry) -> Text { "{entry.festival.name} / {entry.category.name}" }
 
 fn dated_label(entry: Entry) -> Text { "{entry.festival.first_day}  {label(entry)}" }
+
+fn overdue_line(showing: Showing) -> Text {
+  "{showing.name} was planned for {showing.date}, and is taken not to have happened"
+}
 
 fn doubt_line(doubt: Doubt) -> Text {
   "{doubt.showing} is somewhere in {doubt.place}, and is taken to be outside {doubt.area}"

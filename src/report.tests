@@ -172,3 +172,31 @@ test "a festival with no deadline closes as it begins, and then pushes no other 
   expect lines_under("Enter", begun) == ["2027-05-14  London / Open"]
   expect lines_under("Clashes", begun) == []
 }
+
+test "a showing whose day has gone by is planned for today, and that's said first" {
+  film = Film {
+    ..sample_film(),
+    planned_showings: [
+      showing("Tour", "2027-02-01", :screening("England")),
+      showing("Posting", "2027-02-09", :online),
+      showing("Link", "2027-02-10", :private),
+    ],
+  }
+
+  london = festival_in("London", "2027-05-14", "2027-05-16", ["London"])
+  report = report_as_of("2027-02-10", [london], film)
+  expect report.lines()[2..7] == [
+    "Bring up to date:",
+    "  Tour was planned for 2027-02-01, and is taken not to have happened",
+    "  Posting was planned for 2027-02-09, and is taken not to have happened",
+    "",
+    "Give a more exact place:",
+  ]
+
+  expect lines_under("Clashes", report)[0] == "Posting on 2027-02-10 would spoil"
+  expect lines_under("Planned showings", report) == [
+    "Tour can go ahead on 2027-02-10",
+    "Posting should wait until after London ends on 2027-05-16",
+    "Link can go ahead on 2027-02-10",
+  ]
+}

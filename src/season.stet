@@ -11,9 +11,10 @@ import ./eligibility { Refusal, is_eligible, refusals }
 import ./festivals { Category, Entry, Festival }
 import ./films { Film }
 import ./places { Atlas }
-import ./progress { Barrier, ProgressError, are_valid_deadlines, barrier, check_deadlines, is_over }
+import ./progress { Barrier, ProgressError, are_valid_deadlines, barrier, check_deadlines }
+import ./progress { check_record, is_over, is_overdue, is_valid_record, rescheduled }
 import ./recommendation { Recommendation, are_compatible, recommend }
-import ./showings { Audience }
+import ./showings { Audience, Showing }
 import ./waiting { Timing, timing }
 
 // `owner` is the festival or the film that has the mistake.
@@ -74,8 +75,9 @@ pub data Advice {
   showing_risks: List<ShowingRisk>,    // the eligible entries that each planned showing would spoil
   festival_risks: List<FestivalRisk>,  // the same, for each festival that the film could enter
   recommendation: Recommendation,
-  timings: List<Timing>,  // when each planned showing is safe for the recommended entries
-  doubts: List<Doubt>,    // screenings that need a more exact place
+  timings: List<Timing>,        // when each planned showing is safe for the recommended entries
+  doubts: List<Doubt>,          // screenings that need a more exact place
+  overdue: List<Showing> = [],  // planned showings whose day has gone by, with their old dates
 }
 
 // Advice that goes by no date, and so panics if it's given a deadline. It can't fail for that,
@@ -89,7 +91,10 @@ pub fn Season.advise(self, film: Film) -> Advice fails NameError {
 
 // Advice for the season as it stands today.
 pub fn Season.advise_on(self, film: Film, today: Date?) -> Advice fails NameError | ProgressError {
-  claim succeeds == (is_valid_film(film, @atlas, @jobs) and are_valid_deadlines(@festivals, today))
+  claim succeeds
+    == (is_valid_film(film, @atlas, @jobs)
+      and are_valid_deadlines(@festivals, today)
+      and is_valid_record(film, today))
   claim if fails NameError(_) { not is_valid_film(film, @atlas, @jobs) }
   claim if succeeds {
     result.verdicts.map(verdict => verdict.entry)
@@ -134,8 +139,9 @@ pub fn Season.advise_on(self, film: Film, today: Date?) -> Advice fails NameErro
   }
 
   claim if succeeds {
-    result.showing_risks
-      == film.planned_showings.map(showing => showing_risk(showing, result.eligible, @atlas))
+    result.showing_risks == film.planned_showings.map(
+      showing => showing_risk(rescheduled(showing, today), result.eligible, @atlas)
+    )
   }
 
   claim if succeeds { result.recommendation == recommend(result.eligible, @atlas) }
@@ -146,14 +152,19 @@ pub fn Season.advise_on(self, film: Film, today: Date?) -> Advice fails NameErro
   claim if succeeds { are_compatible(result.recommendation.entries, @atlas) }
   claim if succeeds {
     result.timings == film.planned_showings.map(
-      showing => timing(showing, result.recommendation.entries, @atlas)
+      showing => timing(rescheduled(showing, today), result.recommendation.entries, @atlas)
     )
   }
 
   claim if succeeds { result.doubts == find_doubts(film, result.eligible, @atlas) }
+  claim if succeeds {
+    result.overdue == film.planned_showings.filter(showing => is_overdue(showing, today))
+  }
 
   @check_film(film)
   check_deadlines(@festivals, today)
+  check_record(film, today)
+  planned = film.planned_showings.map(showing => rescheduled(showing, today))
   listed = @entries().filter(entry => not is_over(entry.festival, today))
   verdicts = judge(film, listed, today, @atlas)
   eligible = eligible_entries(verdicts)
@@ -161,11 +172,12 @@ pub fn Season.advise_on(self, film: Film, today: Date?) -> Advice fails NameErro
   Advice {
     verdicts,
     eligible,
-    showing_risks: film.planned_showings.map(showing => showing_risk(showing, eligible, @atlas)),
+    showing_risks: planned.map(showing => showing_risk(showing, eligible, @atlas)),
     festival_risks: @festival_risks(eligible),
     recommendation,
-    timings: film.planned_showings.map(showing => timing(showing, recommendation.entries, @atlas)),
+    timings: planned.map(showing => timing(showing, recommendation.entries, @atlas)),
     doubts: find_doubts(film, eligible, @atlas),
+    overdue: film.planned_showings.filter(showing => is_overdue(showing, today)),
   }
 }
 
