@@ -42,6 +42,8 @@ pub type Film = films.Film
 pub type RunningTime = films.RunningTime
 pub type Maker = films.Maker
 pub type Makers = films.Makers
+pub type Submission = films.Submission
+pub type Status = films.Status
 pub type Showing = showings.Showing
 
 // The advice.

@@ -54,6 +54,9 @@ test "a field that the README doesn't mark as optional can't be left out or null
     "films.0.past_showings.0.name",
     "films.0.past_showings.0.date",
     "films.0.past_showings.0.audience",
+    "films.0.entries.0.festival",
+    "films.0.entries.0.category",
+    "films.0.entries.0.status",
   )
   field = path.cut_last('.').1 else path
   expect read_with(path, none) fails Malformed { message }
@@ -98,7 +101,7 @@ test "a rule can't be given twice" {
 }
 
 test "a slip in any word of the file is refused, unless the word is just a label" {
-  labels = ["Reels", "Teens", "Solo", "Open", "Snail", "Ada", "Preview", "Link"]
+  labels = ["Teens", "Solo", "Snail", "Ada", "Preview", "Link"]
 
   // The odd pieces are the ones that were inside quotes.
   var pieces: List<Text> = every_field.split('"').map(piece => "{piece}")

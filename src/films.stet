@@ -14,7 +14,15 @@ pub data Film is Json {
   past_showings: List<Showing>,
 
   planned_showings: List<Showing> = [],  // the club's own, apart from festivals
+  entries: List<Submission> = [],
 }
+
+// An entry that the teacher has made, and what has come of it.
+pub data Submission is Json { festival: Text, category: Text, status: Status }
+
+pub type Status = submitted | selected | rejected
+
+pub Status is Json
 
 pub type Makers = List<Maker> where not it.is_empty(), "needs at least one maker"
 

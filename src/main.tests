@@ -87,6 +87,38 @@ test "a past showing can be dated today, but no later" with scenarios {
   })
 }
 
+// Runs the command on the example, with entries for Moon Cheese as festival, category and status.
+fn run_with_entries(entries: [(Str, Str, Str)], today: Str = `"2027-01-09"`) -> CommandResult {
+  listed = entries.map(((festival, category, status)) => {
+    "\{\"festival\": \"{festival}\", \"category\": \"{category}\", \"status\": \"{status}\"}"
+  })
+
+  input = example
+    .replace(`"places"`, "\"today\": {today}, \"places\"")
+    .replace(`"Moon Cheese",`, "\"Moon Cheese\", \"entries\": [{listed.join(", ")}],")
+  run_command("", input)
+}
+
+test "a mistake in an entry is named, whatever its status" with scenarios {
+  status = each("submitted", "selected", "rejected")
+  with_tool(() => {
+    leeds = ("Leeds Clay Day", "Primary", status)
+    expect run_with_entries([leeds]).exit_code == 0
+    expect run_with_entries([], today: "null") == CommandResult { stdout: example_report }
+    expect run_with_entries([leeds], today: "null")
+      == refused(`Moon Cheese: an entry needs "today" to be given`)
+    expect run_with_entries([leeds, ("zagreb junior", "Panorama", status)])
+      == refused(`Moon Cheese: "zagreb junior" isn't in the list of festivals`)
+    expect run_with_entries([leeds, ("Zagreb Junior", "Primary", status)])
+      == refused(`Moon Cheese: "Primary" isn't a category of Zagreb Junior`)
+    expect run_with_entries([
+      ("Zagreb Junior", "First Look", status),
+      leeds,
+      ("Zagreb Junior", "Panorama", "submitted"),
+    ]) == refused(`Moon Cheese: there's already an entry at Zagreb Junior`)
+  })
+}
+
 test "the report asks about a vague place" with scenarios {
   with_tool(() => {
     printed = run_edited(`"screening": "Leeds"`, `"screening": "Europe"`).stdout

@@ -2,18 +2,27 @@
 
 import time { Date }
 import ./festivals { Entry, Festival }
-import ./films { Film }
+import ./films { Film, Submission }
 import ./showings { Showing }
 
 // A mistake in the record of the season so far.
 pub type ProgressError =
   | deadline_without_today(festival: Text)
+  | entry_without_today(film: Text)
+  | unknown_festival(film: Text, festival: Text)
+  | unknown_category(film: Text, festival: Text, category: Text)
+  | second_entry(film: Text, festival: Text)
   | not_yet_past(film: Text, showing: Text, date: Date)
 
 ProgressError is Shown {
   fn text(self) -> Text {
     match self {
       :deadline_without_today(festival) => "{festival}: a deadline needs \"today\" to be given"
+      :entry_without_today(film) => "{film}: an entry needs \"today\" to be given"
+      :unknown_festival(film, festival) => "{film}: \"{festival}\" isn't in the list of festivals"
+      :unknown_category(film, festival, category) =>
+        "{film}: \"{category}\" isn't a category of {festival}"
+      :second_entry(film, festival) => "{film}: there's already an entry at {festival}"
       :not_yet_past(film, showing, date) =>
         "{film}: \"{showing}\" is a past showing, but {date} is after today"
     }
@@ -33,19 +42,52 @@ pub spec fn are_valid_deadlines(festivals: [Festival], today: Date?) -> Bool {
   today is not none or every festival in festivals { festival.deadline is none }
 }
 
-pub fn check_record(film: Film, today: Date?) fails ProgressError {
-  claim succeeds == is_valid_record(film, today)
+pub fn check_record(film: Film, festivals: [Festival], today: Date?) fails ProgressError {
+  claim succeeds == is_valid_record(film, festivals, today)
+
+  date = today else {
+    if not film.entries.is_empty() { fail :entry_without_today(film.title) }
+    return
+  }
 
   for showing in film.past_showings {
-    if today is some(date) and showing.date > date {
-      fail :not_yet_past(film.title, showing.name, showing.date)
+    if showing.date > date { fail :not_yet_past(film.title, showing.name, showing.date) }
+  }
+
+  for at, made in film.entries {
+    check_listed(film.title, made, festivals)
+    if film.entries[..at].any(earlier => earlier.festival == made.festival) {
+      fail :second_entry(film.title, made.festival)
     }
   }
 }
 
-pub spec fn is_valid_record(film: Film, today: Date?) -> Bool {
-  if today is some(date) {
-    every showing in film.past_showings { showing.date <= date }
+// Its past showings are past, and its entries are in listed categories of different festivals.
+pub spec fn is_valid_record(film: Film, festivals: [Festival], today: Date?) -> Bool {
+  date = today else return film.entries.is_empty()
+  (every showing in film.past_showings { showing.date <= date })
+    and (every made in film.entries { is_listed(made, festivals) })
+    and every j in 0..film.entries.size {
+      every i in 0..j { film.entries[i].festival != film.entries[j].festival }
+    }
+}
+
+fn check_listed(title: Str, made: Submission, festivals: [Festival]) fails ProgressError {
+  claim succeeds == is_listed(made, festivals)
+
+  named = festivals.filter(festival => festival.name == made.festival)
+  if named.is_empty() { fail :unknown_festival(title, made.festival) }
+  if not named.any(
+    festival => festival.categories.any(category => category.name == made.category)
+  ) {
+    fail :unknown_category(title, made.festival, made.category)
+  }
+}
+
+spec fn is_listed(made: Submission, festivals: [Festival]) -> Bool {
+  any festival in festivals {
+    festival.name == made.festival
+      and any category in festival.categories { category.name == made.category }
   }
 }
 
@@ -63,9 +105,13 @@ pub fn is_over(festival: Festival, today: Date?) -> Bool {
 }
 
 // Why a category can't be entered, whether or not the film meets its rules.
-pub type Barrier = entries_closed
+pub type Barrier = turned_down | entries_closed
 
-pub fn barrier(entry: Entry, today: Date?) -> Barrier? {
+pub fn barrier(film: Film, entry: Entry, today: Date?) -> Barrier? {
+  if film.entries.any(made => made.festival == entry.festival.name and made.status is :rejected) {
+    return :turned_down
+  }
+
   if is_closed(entry.festival, today) { :entries_closed } else { none }
 }
 

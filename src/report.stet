@@ -59,7 +59,10 @@ fn verdict_lines(verdict: Verdict) -> List<Text> {
   ["no   {label(verdict.entry)}"] + reasons.map(reason => "       {reason}")
 }
 
-table explain_barrier(barrier: Barrier) -> Str { :entries_closed => "entries have closed" }
+table explain_barrier(barrier: Barrier) -> Str {
+  :turned_down    => "the festival turned it down"
+  :entries_closed => "entries have closed"
+}
 
 fn explain(refusal: Refusal, entry: Entry) -> Text {
   date = entry.festival.ages_on

@@ -1,6 +1,6 @@
 import ./festivals { Category, Festival }
 import ./films { Maker, RunningTime }
-import ./samples { day, festival_in, sample_atlas, sample_film }
+import ./samples { day, entered, festival_in, sample_atlas, sample_film }
 import ./showings { Audience, Showing }
 
 fn report_on(festivals: [Festival], film: Film = sample_film()) -> Text {
@@ -198,5 +198,22 @@ test "a showing whose day has gone by is planned for today, and that's said firs
     "Tour can go ahead on 2027-02-10",
     "Posting should wait until after London ends on 2027-05-16",
     "Link can go ahead on 2027-02-10",
+  ]
+}
+
+test "a festival that rejected the film is a no in every category, closed or not" {
+  london = Festival {
+    ..festival_in("London", "2027-05-14", "2027-05-16"),
+    categories: [Category { name: "Unaided", adults_may_do: :only([]) }, Category { name: "Open" }],
+  }
+
+  film = Film { ..sample_film(), entries: [entered("London", :rejected, "Unaided")] }
+  report = report_as_of(each("2027-02-01", "2027-05-14"), [london], film)
+  expect lines_under("Categories", report) == [
+    "no   London / Unaided",
+    "       an adult did the editing",
+    "       the festival turned it down",
+    "no   London / Open",
+    "       the festival turned it down",
   ]
 }

@@ -2,7 +2,7 @@
 
 import time { Date }
 import ./festivals { Category, Festival }
-import ./films { Film, Maker, RunningTime }
+import ./films { Film, Maker, RunningTime, Status, Submission }
 import ./places { Atlas, Place }
 
 // Belfast is in two regions that overlap, and Bristol comes before the regions around it.
@@ -48,4 +48,8 @@ pub fn festival_in(place: Str, first: Str, last: Str, premiere_in: [Text] = []) 
     premiere_in,
     categories: [Category { name: "Open" }],
   }
+}
+
+pub fn entered(festival: Str, status: Status, category: Str = "Open") -> Submission {
+  Submission { festival, category, status }
 }

@@ -80,8 +80,8 @@ pub data Advice {
   overdue: List<Showing> = [],  // planned showings whose day has gone by, with their old dates
 }
 
-// Advice that goes by no date, and so panics if it's given a deadline. It can't fail for that,
-// since its callers may have listed the failures that they expect.
+// Advice that goes by no date, and so panics if it's given a deadline or an entry. It can't fail
+// for those, since its callers may have listed the failures that they expect.
 pub fn Season.advise(self, film: Film) -> Advice fails NameError {
   claim succeeds == is_valid_film(film, @atlas, @jobs)
   claim if succeeds { @advise_on(film, none) returns advice and advice == result }
@@ -94,7 +94,7 @@ pub fn Season.advise_on(self, film: Film, today: Date?) -> Advice fails NameErro
   claim succeeds
     == (is_valid_film(film, @atlas, @jobs)
       and are_valid_deadlines(@festivals, today)
-      and is_valid_record(film, today))
+      and is_valid_record(film, @festivals, today))
   claim if fails NameError(_) { not is_valid_film(film, @atlas, @jobs) }
   claim if succeeds {
     result.verdicts.map(verdict => verdict.entry)
@@ -105,7 +105,7 @@ pub fn Season.advise_on(self, film: Film, today: Date?) -> Advice fails NameErro
     every verdict in result.verdicts {
       verdict.refusals.is_empty() == is_eligible(film, verdict.entry, @atlas)
         and verdict.refusals == refusals(film, verdict.entry, @atlas)
-        and verdict.barrier == barrier(verdict.entry, today)
+        and verdict.barrier == barrier(film, verdict.entry, today)
     }
   }
 
@@ -115,7 +115,7 @@ pub fn Season.advise_on(self, film: Film, today: Date?) -> Advice fails NameErro
   claim if succeeds {
     result.eligible == @entries()
       .filter(entry => not is_over(entry.festival, today))
-      .filter(entry => is_eligible(film, entry, @atlas) and barrier(entry, today) is none)
+      .filter(entry => is_eligible(film, entry, @atlas) and barrier(film, entry, today) is none)
   }
 
   claim if succeeds {
@@ -163,7 +163,7 @@ pub fn Season.advise_on(self, film: Film, today: Date?) -> Advice fails NameErro
 
   @check_film(film)
   check_deadlines(@festivals, today)
-  check_record(film, today)
+  check_record(film, @festivals, today)
   planned = film.planned_showings.map(showing => rescheduled(showing, today))
   listed = @entries().filter(entry => not is_over(entry.festival, today))
   verdicts = judge(film, listed, today, @atlas)
@@ -184,14 +184,16 @@ pub fn Season.advise_on(self, film: Film, today: Date?) -> Advice fails NameErro
 fn judge(film: Film, entries: [Entry], today: Date?, atlas: Atlas) -> List<Verdict> {
   claim result.map(verdict => verdict.entry) == entries
   claim every verdict in result { verdict.refusals == refusals(film, verdict.entry, atlas) }
-  claim every verdict in result { verdict.barrier == barrier(verdict.entry, today) }
+  claim every verdict in result { verdict.barrier == barrier(film, verdict.entry, today) }
   claim result.filter(verdict => verdict.is_eligible()).map(verdict => verdict.entry)
-    == entries.filter(entry => is_eligible(film, entry, atlas) and barrier(entry, today) is none)
+    == entries.filter(
+      entry => is_eligible(film, entry, atlas) and barrier(film, entry, today) is none
+    )
 
   entries.map(entry => Verdict {
     entry,
     refusals: refusals(film, entry, atlas),
-    barrier: barrier(entry, today),
+    barrier: barrier(film, entry, today),
   })
 }
 
