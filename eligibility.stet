@@ -6,6 +6,7 @@
 
 pub module
 
+import ./src/actions
 import ./src/clashes
 import ./src/doubts
 import ./src/eligibility
@@ -58,5 +59,8 @@ pub type Loss = clashes.Loss
 pub type Recommendation = recommendation.Recommendation
 pub type LeftOut = recommendation.LeftOut
 pub type Obstacle = recommendation.Obstacle
+pub type Actions = actions.Actions
+pub type Withdrawal = actions.Withdrawal
+pub type Kept = actions.Kept
 pub type Timing = waiting.Timing
 pub type Doubt = doubts.Doubt

@@ -2,7 +2,7 @@
 
 import time { Date }
 import ./festivals { Entry, Festival }
-import ./films { Film, Submission }
+import ./films { Film, Status, Submission }
 import ./showings { Showing }
 
 // A mistake in the record of the season so far.
@@ -104,6 +104,17 @@ pub fn is_over(festival: Festival, today: Date?) -> Bool {
   today is some(date) and date > festival.last_day
 }
 
+// The status of the film's entry in this very category, unless there's none or it was rejected.
+pub fn standing_status(film: Film, entry: Entry) -> Status? {
+  film.entries.first_where(made => {
+    made.festival == entry.festival.name
+      and made.category == entry.category.name
+      and made.status is not :rejected
+  })?.status
+}
+
+pub fn is_standing(film: Film, entry: Entry) -> Bool { standing_status(film, entry) is not none }
+
 // Why a category can't be entered, whether or not the film meets its rules.
 pub type Barrier = turned_down | entries_closed
 
@@ -112,7 +123,8 @@ pub fn barrier(film: Film, entry: Entry, today: Date?) -> Barrier? {
     return :turned_down
   }
 
-  if is_closed(entry.festival, today) { :entries_closed } else { none }
+  if is_closed(entry.festival, today) and not is_standing(film, entry) { return :entries_closed }
+  none
 }
 
 pub fn is_overdue(planned: Showing, today: Date?) -> Bool {

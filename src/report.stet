@@ -2,6 +2,7 @@
 
 import printf
 import time { Date }
+import ./actions { Actions, Kept, Withdrawal }
 import ./clashes { Loss }
 import ./club { Club }
 import ./doubts { Doubt }
@@ -27,8 +28,10 @@ pub fn for_film(film: Film, advice: Advice) -> Text {
   lines += section("Give a more exact place", advice.doubts.map(doubt_line))
   lines += section("Categories", advice.verdicts.flat_map(verdict_lines))
   lines += section("Clashes", clash_lines(advice))
-  lines += section("Enter", entry_lines(advice.recommendation.entries))
-  lines += section("Leave out", advice.recommendation.left_out.map(left_out_line))
+  lines += section("Withdraw", advice.actions.withdraw.map(withdrawal_line))
+  lines += section("Keep", kept_lines(advice.actions.keep))
+  lines += section("Enter", entry_lines(advice.actions))
+  lines += section("Leave out", advice.actions.leave_out.map(left_out_line))
   lines += section("Planned showings", advice.timings.map(timing_line))
   lines.map(line => "{printf.replace_control_chars(line)}\n").join("")
 }
@@ -99,9 +102,24 @@ fn loss_lines(cause: Str, date: Date, losses: [Loss]) -> List<Text> {
   })
 }
 
-fn entry_lines(entries: [Entry]) -> List<Text> {
-  if entries.is_empty() { return ["nothing, since no category is open to this film"] }
-  entries.sorted_by(entry => entry.festival.first_day).map(entry => {
+fn withdrawal_line(withdrawal: Withdrawal) -> Text {
+  entry = withdrawal.entry
+  obstacle = withdrawal.obstacle else return "{label(entry)}, which the film isn't eligible for"
+  left_out_line(LeftOut { entry, obstacle })
+}
+
+fn kept_lines(keep: [Kept]) -> List<Text> {
+  keep
+    .sorted_by(kept => kept.entry.festival.first_day)
+    .map(kept => "{dated_label(kept.entry)} ({kept.status.name})")
+}
+
+fn entry_lines(actions: Actions) -> List<Text> {
+  if actions.enter.is_empty() and actions.keep.is_empty() {
+    return ["nothing, since no category is open to this film"]
+  }
+
+  actions.enter.sorted_by(entry => entry.festival.first_day).map(entry => {
     deadline = entry.festival.deadline else return dated_label(entry)
     "{dated_label(entry)} (by {deadline})"
   })

@@ -217,3 +217,87 @@ test "a festival that rejected the film is a no in every category, closed or not
     "       the festival turned it down",
   ]
 }
+
+test "a standing entry is kept over a favourite, and showings wait for it after entries close" {
+  bristol = festival_in("Bristol", "2027-03-01", "2027-03-04")
+  london = Festival {
+    ..festival_in("London", "2027-05-14", "2027-05-16", ["UK"]),
+    deadline: day("2027-01-31"),
+    categories: [Category { name: "Juniors" }, Category { name: "Open" }],
+  }
+
+  film = Film {
+    ..sample_film(),
+    planned_showings: [showing("Gala", "2027-02-01", :online)],
+    entries: [entered("London", :submitted)],
+  }
+
+  report = report_as_of("2027-02-01", [bristol, london], film)
+  expect lines_under("Categories", report) == [
+    "yes  Bristol / Open",
+    "no   London / Juniors",
+    "       entries have closed",
+    "yes  London / Open",
+  ]
+  expect lines_under("Keep", report) == ["2027-05-14  London / Open (submitted)"]
+  expect not report.contains("Enter:")
+  expect lines_under("Leave out", report) == ["Bristol / Open, which would spoil London / Open"]
+  expect lines_under("Planned showings", report)
+    == ["Gala should wait until after London ends on 2027-05-16"]
+}
+
+test "kept entries are listed by first day, and then by the festivals' order and not their status" {
+  festivals = [
+    festival_in("Chicago", "2028-01-10", "2028-01-12"),
+    festival_in("London", "2027-05-14", "2027-05-16"),
+    festival_in("Bristol", "2027-05-14", "2027-05-14"),
+  ]
+
+  entries = [
+    entered("Bristol", :selected),
+    entered("Chicago", :selected),
+    entered("London", :submitted),
+  ]
+  expect lines_under("Keep", report_as_of("2027-02-01", festivals, Film {
+    ..sample_film(),
+    entries,
+  }))
+    == [
+      "2027-05-14  London / Open (submitted)",
+      "2027-05-14  Bristol / Open (selected)",
+      "2028-01-10  Chicago / Open (selected)",
+    ]
+}
+
+test "each kind of withdrawal is worded, in the festivals' order, and isn't repeated as left out" {
+  festivals = [
+    Festival {
+      ..festival_in("Chicago", "2027-09-01", "2027-09-02"),
+      categories: [Category { name: "New", premiere_in: ["World"] }, Category { name: "Open" }],
+    },
+    Festival {
+      ..festival_in("Belfast", "2027-07-01", "2027-07-02"),
+      categories: [Category { name: "Teens", min_age: 13 }],
+    },
+    festival_in("Bristol", "2027-03-01", "2027-03-04"),
+    festival_in("London", "2027-05-14", "2027-05-16", ["UK"]),
+  ]
+
+  entries = [
+    entered("London", :selected),
+    entered("Bristol", :submitted),
+    entered("Belfast", :selected, "Teens"),
+    entered("Chicago", :submitted, "New"),
+  ]
+
+  report = report_as_of("2027-02-01", festivals, Film { ..sample_film(), entries })
+  expect lines_under("Withdraw", report) == [
+    "Chicago / New, which London would spoil",
+    "Belfast / Teens, which the film isn't eligible for",
+    "Bristol / Open, which would spoil London / Open",
+  ]
+
+  expect lines_under("Keep", report) == ["2027-05-14  London / Open (selected)"]
+  expect lines_under("Enter", report) == ["2027-09-01  Chicago / Open"]
+  expect lines_under("Leave out", report) == []
+}

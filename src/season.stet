@@ -5,6 +5,7 @@
 
 import time { Date }
 import unicode
+import ./actions { Actions, by_priority, find_actions }
 import ./clashes { FestivalRisk, ShowingRisk, festival_risk, showing_risk }
 import ./doubts { Doubt, find_doubts }
 import ./eligibility { Refusal, is_eligible, refusals }
@@ -70,13 +71,14 @@ pub data Verdict { entry: Entry, refusals: List<Refusal>, barrier: Barrier? = no
 pub fn Verdict.is_eligible(self) -> Bool { @refusals.is_empty() and @barrier is none }
 
 pub data Advice {
-  verdicts: List<Verdict>,             // for every category of a festival that isn't over
-  eligible: List<Entry>,               // those with no refusals and no barrier
-  showing_risks: List<ShowingRisk>,    // the eligible entries that each planned showing would spoil
+  verdicts: List<Verdict>,  // for every category of a festival that isn't over
+  eligible: List<Entry>,  // those with no refusals and no barrier
+  showing_risks: List<ShowingRisk>,  // the eligible entries that each planned showing would spoil
   festival_risks: List<FestivalRisk>,  // the same, for each festival that the film could enter
-  recommendation: Recommendation,
-  timings: List<Timing>,        // when each planned showing is safe for the recommended entries
-  doubts: List<Doubt>,          // screenings that need a more exact place
+  recommendation: Recommendation,  // standing entries and new ones alike
+  timings: List<Timing>,  // when each planned showing is safe for the recommended entries
+  doubts: List<Doubt>,  // screenings that need a more exact place
+  actions: Actions = Actions {},  // what to withdraw, keep and enter, so as to follow it
   overdue: List<Showing> = [],  // planned showings whose day has gone by, with their old dates
 }
 
@@ -144,7 +146,10 @@ pub fn Season.advise_on(self, film: Film, today: Date?) -> Advice fails NameErro
     )
   }
 
-  claim if succeeds { result.recommendation == recommend(result.eligible, @atlas) }
+  claim if succeeds {
+    result.recommendation == recommend(by_priority(film, result.eligible), @atlas)
+  }
+
   claim if succeeds {
     every entry in result.recommendation.entries { is_eligible(film, entry, @atlas) }
   }
@@ -154,6 +159,11 @@ pub fn Season.advise_on(self, film: Film, today: Date?) -> Advice fails NameErro
     result.timings == film.planned_showings.map(
       showing => timing(rescheduled(showing, today), result.recommendation.entries, @atlas)
     )
+  }
+
+  claim if succeeds {
+    result.actions
+      == find_actions(film, result.verdicts.map(verdict => verdict.entry), result.recommendation)
   }
 
   claim if succeeds { result.doubts == find_doubts(film, result.eligible, @atlas) }
@@ -168,7 +178,7 @@ pub fn Season.advise_on(self, film: Film, today: Date?) -> Advice fails NameErro
   listed = @entries().filter(entry => not is_over(entry.festival, today))
   verdicts = judge(film, listed, today, @atlas)
   eligible = eligible_entries(verdicts)
-  recommendation = recommend(eligible, @atlas)
+  recommendation = recommend(by_priority(film, eligible), @atlas)
   Advice {
     verdicts,
     eligible,
@@ -177,6 +187,7 @@ pub fn Season.advise_on(self, film: Film, today: Date?) -> Advice fails NameErro
     recommendation,
     timings: planned.map(showing => timing(showing, recommendation.entries, @atlas)),
     doubts: find_doubts(film, eligible, @atlas),
+    actions: find_actions(film, listed, recommendation),
     overdue: film.planned_showings.filter(showing => is_overdue(showing, today)),
   }
 }

@@ -1,0 +1,43 @@
+// Sets the recommendation against the entries that have been made, to say what's left to do.
+
+import ./festivals { Entry }
+import ./films { Film, Status }
+import ./progress { is_standing, standing_status }
+import ./recommendation { LeftOut, Obstacle, Recommendation }
+
+// With no obstacle, the film isn't eligible for it.
+pub data Withdrawal { entry: Entry, obstacle: Obstacle? }
+
+pub data Kept { entry: Entry, status: Status }
+
+// Each list is in the festivals' order.
+pub data Actions {
+  withdraw: List<Withdrawal> = [],  // standing entries that weren't chosen
+  keep: List<Kept> = [],            // those that were
+  enter: List<Entry> = [],          // new entries
+  leave_out: List<LeftOut> = [],    // not counting those to withdraw
+}
+
+// The order in which entries are chosen: selected, then submitted, then the rest.
+pub fn by_priority(film: Film, entries: [Entry]) -> List<Entry> {
+  entries.filter(entry => standing_status(film, entry) == :selected)
+    + entries.filter(entry => standing_status(film, entry) == :submitted)
+    + entries.filter(entry => not is_standing(film, entry))
+}
+
+// `listed` has every category of each festival that isn't over.
+pub fn find_actions(film: Film, listed: [Entry], recommendation: Recommendation) -> Actions {
+  Recommendation { entries: chosen, left_out } = recommendation
+  standing = listed.filter(entry => is_standing(film, entry))
+  Actions {
+    withdraw: standing.filter(entry => not chosen.has(entry)).map(entry => Withdrawal {
+      entry,
+      obstacle: left_out.first_where(left => left.entry == entry)?.obstacle,
+    }),
+    keep: standing
+      .filter(entry => chosen.has(entry))
+      .filter_map(entry => Kept { entry, status: try standing_status(film, entry) }),
+    enter: chosen.filter(entry => not is_standing(film, entry)),
+    leave_out: left_out.filter(left => not is_standing(film, left.entry)),
+  }
+}
