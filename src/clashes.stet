@@ -32,13 +32,8 @@ pub fn lost_to_festival(festival: Festival, entry: Entry, atlas: Atlas) -> Text?
     any audience in festival.audiences { entry.loses(area, audience, atlas) }
   }
 
-  if festival.first_day > entry.festival.last_day or entry.is_at(festival) { return none }
-
-  for audience in festival.audiences {
-    if entry.premiere_lost_to(audience, atlas) is some(area) { return area }
-  }
-
-  none
+  if festival.first_day > entry.festival.last_day { return none }
+  entry.premiere_lost_at(festival, atlas)
 }
 
 pub data Loss { entry: Entry, area: Text }

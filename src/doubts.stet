@@ -9,23 +9,36 @@ import ./showings { Audience }
 // The screening is taken to be outside the premiere area, though part of its place is inside.
 pub data Doubt { showing: Text, place: Text, area: Text }
 
-// Looks at the film's own showings, and at those of the entries' festivals.
-pub fn find_doubts(film: Film, entries: [Entry], atlas: Atlas) -> List<Doubt> {
+// Looks at the film's own showings, and at those of the festivals that have shown it or that the
+// entries are at.
+pub fn find_doubts(
+  film: Film,
+  shown_by: [Festival],
+  entries: [Entry],
+  atlas: Atlas,
+) -> List<Doubt> {
   claim every doubt: Doubt {
     result.has(doubt)
-      == (is_shown(doubt.showing, :screening(doubt.place), film, entries)
+      == (is_shown(doubt.showing, :screening(doubt.place), film, shown_by, entries)
         and is_needed(doubt.area, entries)
         and is_partly_in(doubt.place, doubt.area, atlas))
   }
 
   areas = premiere_areas(entries)
-  named_showings(film, entries)
+  named_showings(film, shown_by, entries)
     .flat_map(((name, audience)) => doubts_in(name, audience, areas, atlas))
 }
 
-// A past showing, a planned one or an entry's festival has this name and this audience.
-spec fn is_shown(name: Text, audience: Audience, film: Film, entries: [Entry]) -> Bool {
+// One of the film's own showings, or one of those festivals, has this name and this audience.
+spec fn is_shown(
+  name: Text,
+  audience: Audience,
+  film: Film,
+  shown_by: [Festival],
+  entries: [Entry],
+) -> Bool {
   (any past in film.past_showings { past.name == name and past.audience == audience })
+    or (any festival in shown_by { festival.name == name and festival.audiences.has(audience) })
     or (any planned in film.planned_showings {
       planned.name == name and planned.audience == audience
     })
@@ -45,16 +58,17 @@ spec fn is_partly_in(place: Text, area: Text, atlas: Atlas) -> Bool {
     and any part: Text { atlas.contains(area, part) and atlas.contains(place, part) }
 }
 
-fn named_showings(film: Film, entries: [Entry]) -> List<(Text, Audience)> {
+fn named_showings(film: Film, shown_by: [Festival], entries: [Entry]) -> List<(Text, Audience)> {
   claim every name: Text, audience: Audience {
-    result.has((name, audience)) == is_shown(name, audience, film, entries)
+    result.has((name, audience)) == is_shown(name, audience, film, shown_by, entries)
   }
 
-  var showings =
-    (film.past_showings + film.planned_showings).map(showing => (showing.name, showing.audience))
+  var showings = film.past_showings.map(showing => (showing.name, showing.audience))
+  for festival in shown_by { add_festival(edit showings, festival) }
+  showings += film.planned_showings.map(showing => (showing.name, showing.audience))
   for done, entry in entries {
     invariant every name: Text, audience: Audience {
-      showings.has((name, audience)) == is_shown(name, audience, film, entries[..done])
+      showings.has((name, audience)) == is_shown(name, audience, film, shown_by, entries[..done])
     }
 
     add_festival(edit showings, entry.festival)

@@ -5,7 +5,7 @@ import ./showings { Showing }
 fn doubts_about(place: Str, area: Text) -> List<Doubt> {
   showing = Showing { name: "Gala", date: day("2026-12-01"), audience: :screening(place) }
   entries = festival_in("Chicago", "2027-05-14", "2027-05-16", [area]).entries()
-  find_doubts(Film { ..sample_film(), past_showings: [showing] }, entries, sample_atlas())
+  find_doubts(Film { ..sample_film(), past_showings: [showing] }, [], entries, sample_atlas())
 }
 
 test "a place that's partly in a premiere area is doubted" {
@@ -21,7 +21,7 @@ test "a place that's wholly inside or outside isn't" {
 test "a festival's own place can be too vague" {
   entries = festival_in("UK", "2027-03-01", "2027-03-02").entries()
     + festival_in("London", "2027-05-14", "2027-05-16", ["London"]).entries()
-  expect find_doubts(sample_film(), entries, sample_atlas())
+  expect find_doubts(sample_film(), [], entries, sample_atlas())
     == [Doubt { showing: "UK", place: "UK", area: "London" }]
 }
 
@@ -41,8 +41,24 @@ test "every showing, past or planned, is set against every festival's and catego
     categories: [Category { name: "Open" }, Category { name: "New", premiere_in: ["Belfast"] }],
   }
 
-  expect find_doubts(film, chicago.entries(), sample_atlas()) == [
+  expect find_doubts(film, [], chicago.entries(), sample_atlas()) == [
     Doubt { showing: "Fair", place: "England", area: "London" },
     Doubt { showing: "Tour", place: "Ireland", area: "Belfast" },
   ]
+}
+
+test "a festival that has shown the film is asked about once, after the film's past showings" {
+  fair = Showing { name: "Fair", date: day("2026-12-01"), audience: :screening("England") }
+  film = Film {
+    ..sample_film(),
+    past_showings: [fair],
+    planned_showings: [Showing { ..fair, name: "Tour" }],
+  }
+
+  over = festival_in("Europe", "2027-01-01", "2027-01-02")
+  running = festival_in("UK", "2027-03-01", "2027-03-02")
+  entries =
+    running.entries() + festival_in("London", "2027-05-14", "2027-05-16", ["London"]).entries()
+  expect find_doubts(film, [over, running], entries, sample_atlas()).map(doubt => doubt.showing)
+    == ["Fair", "Europe", "UK", "Tour"]
 }

@@ -1,7 +1,7 @@
 // Whether a film, as it stands today, meets a category's rules.
 
 import time { Date }
-import ./festivals { Category, Entry }
+import ./festivals { Category, Entry, Festival }
 import ./films { Film, Maker, RunningTime }
 import ./places { Atlas }
 
@@ -16,14 +16,15 @@ pub type Refusal =
   | adult_job(job: Text)
   | already_shown(showing: Text, area: Text)
 
-// Every rule of the category and its festival that the film breaks.
-pub fn refusals(film: Film, entry: Entry, atlas: Atlas) -> List<Refusal> {
-  claim result.is_empty() == is_eligible(film, entry, atlas)
-  claim every refusal in result { is_justified(refusal, film, entry, atlas) }
+// Every rule of the category and its festival that the film breaks. `shown_by` has the festivals
+// that have shown it.
+pub fn refusals(film: Film, shown_by: [Festival], entry: Entry, atlas: Atlas) -> List<Refusal> {
+  claim result.is_empty() == is_eligible(film, shown_by, entry, atlas)
+  claim every refusal in result { is_justified(refusal, film, shown_by, entry, atlas) }
 
   // No reason is held back, though a showing is blamed for just one of the areas that it used up.
   claim every refusal: Refusal {
-    if refusal is not :already_shown(_, _) and is_justified(refusal, film, entry, atlas) {
+    if refusal is not :already_shown(_, _) and is_justified(refusal, film, shown_by, entry, atlas) {
       result.has(refusal)
     }
   }
@@ -34,22 +35,36 @@ pub fn refusals(film: Film, entry: Entry, atlas: Atlas) -> List<Refusal> {
     }
   }
 
+  claim every festival in shown_by {
+    if entry.excludes_festival(festival, atlas) {
+      any refusal in result { refusal is :already_shown(name, _) and name == festival.name }
+    }
+  }
+
   time_refusals(film.running_time, entry.category)
     + age_refusals(film.makers, entry.category, entry.festival.ages_on)
     + job_refusals(film.adult_jobs, entry.category)
     + premiere_refusals(film, entry, atlas)
+    + festival_refusals(shown_by, entry, atlas)
 }
 
-pub spec fn is_eligible(film: Film, entry: Entry, atlas: Atlas) -> Bool {
+pub spec fn is_eligible(film: Film, shown_by: [Festival], entry: Entry, atlas: Atlas) -> Bool {
   fits_time(film.running_time, entry.category)
     and fits_ages(film.makers, entry.category, entry.festival.ages_on)
     and fits_jobs(film.adult_jobs, entry.category)
     and is_premiere(film, entry, atlas)
+    and every festival in shown_by { not entry.excludes_festival(festival, atlas) }
 }
 
 // The category has this rule, the film breaks it, and the names and numbers given are the real
 // ones.
-pub spec fn is_justified(refusal: Refusal, film: Film, entry: Entry, atlas: Atlas) -> Bool {
+pub spec fn is_justified(
+  refusal: Refusal,
+  film: Film,
+  shown_by: [Festival],
+  entry: Entry,
+  atlas: Atlas,
+) -> Bool {
   category = entry.category
   date = entry.festival.ages_on
   match refusal {
@@ -67,9 +82,14 @@ pub spec fn is_justified(refusal: Refusal, film: Film, entry: Entry, atlas: Atla
       and category.min_age == limit
       and every maker in film.makers { not maker.has_turned(limit, date) }
     :adult_job(job) => film.adult_jobs.has(job) and not fits_jobs([job], category)
-    :already_shown(name, area) => any showing in film.past_showings {
+    :already_shown(name, area) => (any showing in film.past_showings {
       showing.name == name and entry.loses(area, showing.audience, atlas)
-    }
+    })
+      or any festival in shown_by {
+        festival.name == name
+          and name != entry.festival.name
+          and any audience in festival.audiences { entry.loses(area, audience, atlas) }
+      }
   }
 }
 
@@ -157,5 +177,14 @@ fn premiere_refusals(film: Film, entry: Entry, atlas: Atlas) -> List<Refusal> {
 
   film.past_showings.filter_map(showing => {
     Refusal.already_shown(showing.name, try entry.premiere_lost_to(showing.audience, atlas))
+  })
+}
+
+fn festival_refusals(shown_by: [Festival], entry: Entry, atlas: Atlas) -> List<Refusal> {
+  claim result.is_empty()
+    == every festival in shown_by { not entry.excludes_festival(festival, atlas) }
+
+  shown_by.filter_map(festival => {
+    Refusal.already_shown(festival.name, try entry.premiere_lost_at(festival, atlas))
   })
 }

@@ -10,9 +10,11 @@ fn judge(
   category: Category,
   festival: Festival = london(),
   film: Film = sample_film(),
+  shown_by: [Festival] = [],
 ) -> List<Refusal> {
   refusals(
     film,
+    shown_by,
     Entry { festival: Frozen.of(festival), category: Frozen.of(category) },
     sample_atlas(),
   )
@@ -77,4 +79,19 @@ test "the premiere conditions of the festival and the category both apply" {
 test "a past showing counts whatever its date" {
   expect judge(Category { ..open(), premiere_in: ["UK"] }, film: shown_to(:online, "2062-12-01"))
     == [:already_shown("Gala", "UK")]
+}
+
+test "a festival that has shown the film is blamed once, after its own showings, but not by itself" {
+  new = Category { ..open(), premiere_in: ["Ireland", "UK"] }
+  touring = Festival {
+    ..festival_in("Bristol", "2027-03-01", "2027-03-02"),
+    audiences: [:private, :screening("Bristol"), :online],
+  }
+
+  shown_by = [touring, london(), festival_in("Belfast", "2027-01-01", "2027-01-01")]
+  expect judge(new, london(), shown_to(:online), shown_by) == [
+    :already_shown("Gala", "Ireland"),
+    :already_shown("Bristol", "UK"),
+    :already_shown("Belfast", "Ireland"),
+  ]
 }

@@ -89,3 +89,24 @@ pub fn Entry.premiere_lost_to(self, audience: Audience, atlas: Atlas) -> Text? {
   @festival.premiere_in.first_where(area => audience.counts_in(area, atlas))
     else @category.premiere_in.first_where(area => audience.counts_in(area, atlas))
 }
+
+// The same, for a showing to all of another festival's audiences. A festival never spoils itself.
+pub fn Entry.premiere_lost_at(self, festival: Festival, atlas: Atlas) -> Text? {
+  claim (result is not none) == @excludes_festival(festival, atlas)
+  claim if result is some(area) {
+    any audience in festival.audiences { @loses(area, audience, atlas) }
+  }
+
+  if @is_at(festival) { return none }
+
+  for audience in festival.audiences {
+    if @premiere_lost_to(audience, atlas) is some(area) { return area }
+  }
+
+  none
+}
+
+pub spec fn Entry.excludes_festival(self, festival: Festival, atlas: Atlas) -> Bool {
+  festival.name != @festival.name
+    and any audience in festival.audiences { @excludes(audience, atlas) }
+}

@@ -115,14 +115,26 @@ pub fn standing_status(film: Film, entry: Entry) -> Status? {
 
 pub fn is_standing(film: Film, entry: Entry) -> Bool { standing_status(film, entry) is not none }
 
+// A festival that has begun is taken to have shown any film with a standing entry there.
+pub fn has_shown(festival: Festival, film: Film, today: Date?) -> Bool {
+  has_begun(festival, today)
+    and film.entries.any(made => made.festival == festival.name and made.status is not :rejected)
+}
+
+// The festival has begun, and the teacher hasn't said whether it selected the film.
+pub fn is_unconfirmed(festival: Festival, film: Film, today: Date?) -> Bool {
+  has_begun(festival, today) and has_status_at(festival, film, :submitted)
+}
+
+fn has_status_at(festival: Festival, film: Film, status: Status) -> Bool {
+  film.entries.any(made => made.festival == festival.name and made.status == status)
+}
+
 // Why a category can't be entered, whether or not the film meets its rules.
 pub type Barrier = turned_down | entries_closed
 
 pub fn barrier(film: Film, entry: Entry, today: Date?) -> Barrier? {
-  if film.entries.any(made => made.festival == entry.festival.name and made.status is :rejected) {
-    return :turned_down
-  }
-
+  if has_status_at(entry.festival, film, :rejected) { return :turned_down }
   if is_closed(entry.festival, today) and not is_standing(film, entry) { return :entries_closed }
   none
 }

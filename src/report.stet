@@ -7,7 +7,7 @@ import ./clashes { Loss }
 import ./club { Club }
 import ./doubts { Doubt }
 import ./eligibility { Refusal }
-import ./festivals { Entry }
+import ./festivals { Entry, Festival }
 import ./films { Film }
 import ./places { Atlas }
 import ./progress { Barrier, check_deadlines }
@@ -24,7 +24,10 @@ pub fn for_club(club: Club) -> Text {
 
 pub fn for_film(film: Film, advice: Advice) -> Text {
   var lines: List<Text> = ["== {film.title} ({film.running_time}) =="]
-  lines += section("Bring up to date", advice.overdue.map(overdue_line))
+  lines += section(
+    "Bring up to date",
+    advice.unconfirmed.map(unconfirmed_line) + advice.overdue.map(overdue_line),
+  )
   lines += section("Give a more exact place", advice.doubts.map(doubt_line))
   lines += section("Categories", advice.verdicts.flat_map(verdict_lines))
   lines += section("Clashes", clash_lines(advice))
@@ -45,6 +48,10 @@ fn section(title: Str, lines: [Text]) -> List<Text> {
 fn label(entry: Entry) -> Text { "{entry.festival.name} / {entry.category.name}" }
 
 fn dated_label(entry: Entry) -> Text { "{entry.festival.first_day}  {label(entry)}" }
+
+fn unconfirmed_line(festival: Festival) -> Text {
+  "{festival.name} has begun, and is taken to have shown the film"
+}
 
 fn overdue_line(showing: Showing) -> Text {
   "{showing.name} was planned for {showing.date}, and is taken not to have happened"

@@ -301,3 +301,28 @@ test "each kind of withdrawal is worded, in the festivals' order, and isn't repe
   expect lines_under("Enter", report) == ["2027-09-01  Chicago / Open"]
   expect lines_under("Leave out", report) == []
 }
+
+test "a festival has shown a standing entry from its first day on, even one that isn't eligible" {
+  festivals = [
+    Festival {
+      ..festival_in("Bristol", "2027-03-01", "2027-03-04"),
+      categories: [Category { name: "Teens", min_age: 13 }],
+    },
+    festival_in("London", "2027-05-14", "2027-05-16", ["UK"]),
+  ]
+
+  film = Film { ..sample_film(), entries: [entered("Bristol", :submitted, "Teens")] }
+  expect lines_under("Enter", report_as_of("2027-02-28", festivals, film))
+    == ["2027-05-14  London / Open"]
+
+  today = each("2027-03-01", "2027-03-04", "2027-03-05")
+  report = report_as_of(today, festivals, film)
+  expect lines_under("Bring up to date", report)
+    == ["Bristol has begun, and is taken to have shown the film"]
+  expect report.contains("no   London / Open\n         Bristol has used up the UK premiere\n")
+  expect lines_under("Withdraw", report).is_empty() == (today == "2027-03-05")
+
+  rejected = Film { ..film, entries: [entered("Bristol", :rejected, "Teens")] }
+  expect lines_under("Enter", report_as_of(today, festivals, rejected))
+    == ["2027-05-14  London / Open"]
+}

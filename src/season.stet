@@ -13,7 +13,8 @@ import ./festivals { Category, Entry, Festival }
 import ./films { Film }
 import ./places { Atlas }
 import ./progress { Barrier, ProgressError, are_valid_deadlines, barrier, check_deadlines }
-import ./progress { check_record, is_over, is_overdue, is_valid_record, rescheduled }
+import ./progress { check_record, has_shown, is_over, is_overdue, is_unconfirmed, is_valid_record }
+import ./progress { rescheduled }
 import ./recommendation { Recommendation, are_compatible, recommend }
 import ./showings { Audience, Showing }
 import ./waiting { Timing, timing }
@@ -79,6 +80,8 @@ pub data Advice {
   timings: List<Timing>,  // when each planned showing is safe for the recommended entries
   doubts: List<Doubt>,  // screenings that need a more exact place
   actions: Actions = Actions {},  // what to withdraw, keep and enter, so as to follow it
+  shown_by: List<Festival> = [],  // the festivals that are taken to have shown the film
+  unconfirmed: List<Festival> = [],  // those of them where its entry is only submitted
   overdue: List<Showing> = [],  // planned showings whose day has gone by, with their old dates
 }
 
@@ -105,8 +108,8 @@ pub fn Season.advise_on(self, film: Film, today: Date?) -> Advice fails NameErro
 
   claim if succeeds {
     every verdict in result.verdicts {
-      verdict.refusals.is_empty() == is_eligible(film, verdict.entry, @atlas)
-        and verdict.refusals == refusals(film, verdict.entry, @atlas)
+      verdict.refusals.is_empty() == is_eligible(film, result.shown_by, verdict.entry, @atlas)
+        and verdict.refusals == refusals(film, result.shown_by, verdict.entry, @atlas)
         and verdict.barrier == barrier(film, verdict.entry, today)
     }
   }
@@ -117,7 +120,10 @@ pub fn Season.advise_on(self, film: Film, today: Date?) -> Advice fails NameErro
   claim if succeeds {
     result.eligible == @entries()
       .filter(entry => not is_over(entry.festival, today))
-      .filter(entry => is_eligible(film, entry, @atlas) and barrier(film, entry, today) is none)
+      .filter(
+        entry => is_eligible(film, result.shown_by, entry, @atlas)
+          and barrier(film, entry, today) is none
+      )
   }
 
   claim if succeeds {
@@ -151,7 +157,9 @@ pub fn Season.advise_on(self, film: Film, today: Date?) -> Advice fails NameErro
   }
 
   claim if succeeds {
-    every entry in result.recommendation.entries { is_eligible(film, entry, @atlas) }
+    every entry in result.recommendation.entries {
+      is_eligible(film, result.shown_by, entry, @atlas)
+    }
   }
 
   claim if succeeds { are_compatible(result.recommendation.entries, @atlas) }
@@ -166,7 +174,15 @@ pub fn Season.advise_on(self, film: Film, today: Date?) -> Advice fails NameErro
       == find_actions(film, result.verdicts.map(verdict => verdict.entry), result.recommendation)
   }
 
-  claim if succeeds { result.doubts == find_doubts(film, result.eligible, @atlas) }
+  claim if succeeds {
+    result.doubts == find_doubts(film, result.shown_by, result.eligible, @atlas)
+  }
+
+  claim if succeeds {
+    result.shown_by == @festivals.filter(festival => has_shown(festival, film, today))
+      and result.unconfirmed == @festivals.filter(festival => is_unconfirmed(festival, film, today))
+  }
+
   claim if succeeds {
     result.overdue == film.planned_showings.filter(showing => is_overdue(showing, today))
   }
@@ -176,7 +192,8 @@ pub fn Season.advise_on(self, film: Film, today: Date?) -> Advice fails NameErro
   check_record(film, @festivals, today)
   planned = film.planned_showings.map(showing => rescheduled(showing, today))
   listed = @entries().filter(entry => not is_over(entry.festival, today))
-  verdicts = judge(film, listed, today, @atlas)
+  shown_by = @festivals.filter(festival => has_shown(festival, film, today))
+  verdicts = judge(film, shown_by, listed, today, @atlas)
   eligible = eligible_entries(verdicts)
   recommendation = recommend(by_priority(film, eligible), @atlas)
   Advice {
@@ -186,24 +203,35 @@ pub fn Season.advise_on(self, film: Film, today: Date?) -> Advice fails NameErro
     festival_risks: @festival_risks(eligible),
     recommendation,
     timings: planned.map(showing => timing(showing, recommendation.entries, @atlas)),
-    doubts: find_doubts(film, eligible, @atlas),
+    doubts: find_doubts(film, shown_by, eligible, @atlas),
     actions: find_actions(film, listed, recommendation),
+    shown_by,
+    unconfirmed: @festivals.filter(festival => is_unconfirmed(festival, film, today)),
     overdue: film.planned_showings.filter(showing => is_overdue(showing, today)),
   }
 }
 
-fn judge(film: Film, entries: [Entry], today: Date?, atlas: Atlas) -> List<Verdict> {
+fn judge(
+  film: Film,
+  shown_by: [Festival],
+  entries: [Entry],
+  today: Date?,
+  atlas: Atlas,
+) -> List<Verdict> {
   claim result.map(verdict => verdict.entry) == entries
-  claim every verdict in result { verdict.refusals == refusals(film, verdict.entry, atlas) }
+  claim every verdict in result {
+    verdict.refusals == refusals(film, shown_by, verdict.entry, atlas)
+  }
+
   claim every verdict in result { verdict.barrier == barrier(film, verdict.entry, today) }
   claim result.filter(verdict => verdict.is_eligible()).map(verdict => verdict.entry)
     == entries.filter(
-      entry => is_eligible(film, entry, atlas) and barrier(film, entry, today) is none
+      entry => is_eligible(film, shown_by, entry, atlas) and barrier(film, entry, today) is none
     )
 
   entries.map(entry => Verdict {
     entry,
-    refusals: refusals(film, entry, atlas),
+    refusals: refusals(film, shown_by, entry, atlas),
     barrier: barrier(film, entry, today),
   })
 }
