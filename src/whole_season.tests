@@ -1,0 +1,367 @@
+// Whole reports at several points in a season, as the teacher asked for them.
+
+import ./club { Club }
+import ./festivals { Category, Festival }
+import ./films { Film, Maker, RunningTime }
+import ./places { Place }
+import ./progress { ProgressError }
+import ./report
+import ./samples { day, entered, festival_in }
+import ./showings { Showing }
+
+fn london() -> Festival {
+  Festival {
+    ..festival_in("London", "2027-05-14", "2027-05-16", ["UK"]),
+    name: "London Young Reels",
+    deadline: day("2027-03-01"),
+    categories: [
+      Category { name: "Under 12s", max_age: 11, max_time: RunningTime { seconds: 300 } },
+    ],
+  }
+}
+
+fn leeds() -> Festival {
+  Festival {
+    ..festival_in("Leeds", "2027-03-20", "2027-03-20"),
+    name: "Leeds Clay Day",
+    deadline: day("2027-02-15"),
+    ages_on: day("2026-08-31"),
+    categories: [Category { name: "Primary", max_age: 11 }],
+  }
+}
+
+fn zagreb() -> Festival {
+  Festival {
+    ..festival_in("Zagreb", "2027-09-08", "2027-09-12", ["Zagreb"]),
+    name: "Zagreb Junior",
+    deadline: day("2027-06-30"),
+    audiences: [:screening("Zagreb"), :online_in(["Europe"])],
+    ages_on: day("2027-09-01"),
+    categories: [
+      Category { name: "First Look", premiere_in: ["World"] },
+      Category { name: "Panorama" },
+    ],
+  }
+}
+
+fn berlin() -> Festival {
+  Festival {
+    ..festival_in("Berlin", "2027-10-02", "2027-10-03"),
+    name: "Berlin Shorts",
+    categories: [Category { name: "New", premiere_in: ["Europe"] }, Category { name: "Open" }],
+  }
+}
+
+fn snail() -> Film {
+  Film {
+    title: "The Snail Race",
+    running_time: RunningTime { seconds: 270 },
+    makers: [Maker { name: "Ada", born: day("2015-06-15") }],
+    adult_jobs: [],
+    past_showings: [],
+  }
+}
+
+fn report_as_of(today: Str?, festivals: [Festival], films: [Film]) -> Text {
+  places = [Place { name: "Europe" }]
+    + ["UK", "Zagreb", "Berlin"].map(name => Place { name, within: ["Europe"] })
+    + ["Bristol", "London", "Leeds"].map(name => Place { name, within: ["UK"] })
+  report.for_club(Club { today: today.map(day), places, jobs: [], festivals, films })
+}
+
+test "an entry that's been made is kept, and a closed festival isn't offered to another film" {
+  films = [
+    Film {
+      ..snail(),
+      planned_showings: [
+        Showing {
+          name: "Library evening",
+          date: day("2027-04-10"),
+          audience: :screening("Bristol"),
+        },
+      ],
+      entries: [entered("Leeds Clay Day", :submitted, "Primary")],
+    },
+    Film {
+      ..snail(),
+      title: "Moon Cheese",
+      planned_showings: [
+        Showing {
+          name: "Library evening",
+          date: day("2027-04-10"),
+          audience: :screening("Bristol"),
+        },
+      ],
+    },
+  ]
+
+  expect report_as_of("2027-03-01", [london(), leeds()], films) == """
+    == The Snail Race (4:30) ==
+
+    Categories:
+      yes  London Young Reels / Under 12s
+      yes  Leeds Clay Day / Primary
+
+    Clashes:
+      Library evening on 2027-04-10 would spoil
+        London Young Reels / Under 12s, which needs the UK premiere and ends on 2027-05-16
+      Leeds Clay Day on 2027-03-20 would spoil
+        London Young Reels / Under 12s, which needs the UK premiere and ends on 2027-05-16
+
+    Keep:
+      2027-03-20  Leeds Clay Day / Primary (submitted)
+
+    Leave out:
+      London Young Reels / Under 12s, which Leeds Clay Day would spoil
+
+    Planned showings:
+      Library evening can go ahead on 2027-04-10
+
+    == Moon Cheese (4:30) ==
+
+    Categories:
+      yes  London Young Reels / Under 12s
+      no   Leeds Clay Day / Primary
+             entries have closed
+
+    Clashes:
+      Library evening on 2027-04-10 would spoil
+        London Young Reels / Under 12s, which needs the UK premiere and ends on 2027-05-16
+
+    Enter:
+      2027-05-14  London Young Reels / Under 12s (by 2027-03-01)
+
+    Planned showings:
+      Library evening should wait until after London Young Reels ends on 2027-05-16
+
+    """
+}
+
+test "a rejection releases a showing, and a festival that's over isn't listed" {
+  films = [
+    Film {
+      ..snail(),
+      planned_showings: [
+        Showing {
+          name: "Library evening",
+          date: day("2027-04-10"),
+          audience: :screening("Bristol"),
+        },
+      ],
+      entries: [
+        entered("London Young Reels", :rejected, "Under 12s"),
+        entered("Leeds Clay Day", :rejected, "Primary"),
+      ],
+    },
+    Film {
+      ..snail(),
+      title: "Moon Cheese",
+      planned_showings: [
+        Showing {
+          name: "Library evening",
+          date: day("2027-04-10"),
+          audience: :screening("Bristol"),
+        },
+      ],
+      entries: [entered("London Young Reels", :selected, "Under 12s")],
+    },
+    Film { ..snail(), title: "Long Worm", running_time: RunningTime { seconds: 370 } },
+  ]
+
+  expect report_as_of("2027-04-20", [london(), leeds()], films) == """
+    == The Snail Race (4:30) ==
+
+    Bring up to date:
+      Library evening was planned for 2027-04-10, and is taken not to have happened
+
+    Categories:
+      no   London Young Reels / Under 12s
+             the festival turned it down
+
+    Enter:
+      nothing, since no category is open to this film
+
+    Planned showings:
+      Library evening can go ahead on 2027-04-20
+
+    == Moon Cheese (4:30) ==
+
+    Bring up to date:
+      Library evening was planned for 2027-04-10, and is taken not to have happened
+
+    Categories:
+      yes  London Young Reels / Under 12s
+
+    Clashes:
+      Library evening on 2027-04-20 would spoil
+        London Young Reels / Under 12s, which needs the UK premiere and ends on 2027-05-16
+
+    Keep:
+      2027-05-14  London Young Reels / Under 12s (selected)
+
+    Planned showings:
+      Library evening should wait until after London Young Reels ends on 2027-05-16
+
+    == Long Worm (6:10) ==
+
+    Categories:
+      no   London Young Reels / Under 12s
+             it's longer than 5:00
+             entries have closed
+
+    Enter:
+      nothing, since no category is open to this film
+
+    """
+}
+
+test "a selected entry comes before submitted ones, and another category replaces one" {
+  film = Film {
+    ..snail(),
+    planned_showings: [Showing { name: "Video site", date: day("2027-06-01"), audience: :online }],
+    entries: [
+      entered("Zagreb Junior", :submitted, "First Look"),
+      entered("London Young Reels", :submitted, "Under 12s"),
+      entered("Leeds Clay Day", :selected, "Primary"),
+    ],
+  }
+
+  expect report_as_of("2027-03-10", [london(), leeds(), zagreb()], [film]) == """
+    == The Snail Race (4:30) ==
+
+    Categories:
+      yes  London Young Reels / Under 12s
+      yes  Leeds Clay Day / Primary
+      yes  Zagreb Junior / First Look
+      yes  Zagreb Junior / Panorama
+
+    Clashes:
+      Video site on 2027-06-01 would spoil
+        Zagreb Junior / First Look, which needs the Zagreb premiere and ends on 2027-09-12
+        Zagreb Junior / Panorama, which needs the Zagreb premiere and ends on 2027-09-12
+      London Young Reels on 2027-05-14 would spoil
+        Zagreb Junior / First Look, which needs the World premiere and ends on 2027-09-12
+      Leeds Clay Day on 2027-03-20 would spoil
+        London Young Reels / Under 12s, which needs the UK premiere and ends on 2027-05-16
+        Zagreb Junior / First Look, which needs the World premiere and ends on 2027-09-12
+
+    Withdraw:
+      London Young Reels / Under 12s, which Leeds Clay Day would spoil
+      Zagreb Junior / First Look, which Leeds Clay Day would spoil
+
+    Keep:
+      2027-03-20  Leeds Clay Day / Primary (selected)
+
+    Enter:
+      2027-09-08  Zagreb Junior / Panorama (by 2027-06-30)
+
+    Planned showings:
+      Video site should wait until after Zagreb Junior ends on 2027-09-12
+
+    """
+}
+
+test "festivals that are over have used up their premieres" {
+  film = Film {
+    ..snail(),
+    past_showings: [
+      Showing { name: "School fair", date: day("2027-05-17"), audience: :screening("Bristol") },
+    ],
+    entries: [
+      entered("Leeds Clay Day", :submitted, "Primary"),
+      entered("London Young Reels", :selected, "Under 12s"),
+    ],
+  }
+
+  expect report_as_of("2027-05-17", [london(), leeds(), zagreb()], [film]) == """
+    == The Snail Race (4:30) ==
+
+    Bring up to date:
+      Leeds Clay Day has begun, and is taken to have shown the film
+
+    Categories:
+      no   Zagreb Junior / First Look
+             School fair has used up the World premiere
+             London Young Reels has used up the World premiere
+             Leeds Clay Day has used up the World premiere
+      yes  Zagreb Junior / Panorama
+
+    Enter:
+      2027-09-08  Zagreb Junior / Panorama (by 2027-06-30)
+
+    """
+}
+
+test "a festival that's running spoils other entries, and its own is kept" {
+  film = Film {
+    ..snail(),
+    planned_showings: [Showing { name: "Video site", date: day("2027-09-08"), audience: :online }],
+    entries: [
+      entered("Berlin Shorts", :selected, "New"),
+      entered("Zagreb Junior", :submitted, "First Look"),
+    ],
+  }
+
+  expect report_as_of("2027-09-08", [berlin(), zagreb()], [film]) == """
+    == The Snail Race (4:30) ==
+
+    Bring up to date:
+      Zagreb Junior has begun, and is taken to have shown the film
+
+    Categories:
+      no   Berlin Shorts / New
+             Zagreb Junior has used up the Europe premiere
+      yes  Berlin Shorts / Open
+      yes  Zagreb Junior / First Look
+      no   Zagreb Junior / Panorama
+             entries have closed
+
+    Clashes:
+      Video site on 2027-09-08 would spoil
+        Zagreb Junior / First Look, which needs the Zagreb premiere and ends on 2027-09-12
+
+    Withdraw:
+      Berlin Shorts / New, which the film isn't eligible for
+
+    Keep:
+      2027-09-08  Zagreb Junior / First Look (submitted)
+
+    Enter:
+      2027-10-02  Berlin Shorts / Open
+
+    Planned showings:
+      Video site should wait until after Zagreb Junior ends on 2027-09-12
+
+    """
+}
+
+test "an entry without today is refused" {
+  film = Film { ..snail(), entries: [entered("Berlin Shorts", :submitted, "Open")] }
+
+  expect report_as_of(none, [berlin()], [film]) fails ProgressError.entry_without_today(
+    "The Snail Race"
+  )
+}
+
+test "an entry in another festival's category is refused" {
+  film = Film { ..snail(), entries: [entered("Zagreb Junior", :rejected, "Under 12s")] }
+
+  expect report_as_of(
+    "2027-03-01",
+    [london(), zagreb()],
+    [film],
+  ) fails ProgressError.unknown_category("The Snail Race", "Zagreb Junior", "Under 12s")
+}
+
+test "a past showing after today is refused" {
+  film = Film {
+    ..snail(),
+    past_showings: [Showing { name: "Spring fair", date: day("2027-03-02"), audience: :private }],
+  }
+
+  expect report_as_of("2027-03-01", [london()], [film]) fails ProgressError.not_yet_past(
+    "The Snail Race",
+    "Spring fair",
+    _,
+  )
+}
