@@ -2,12 +2,13 @@
 // the rules in NOTES.md and calls none of the library. It treats a region as a set of towns.
 
 import time { Date }
+import ./actions { Withdrawal }
 import ./eligibility { Refusal }
 import ./festivals { AdultHelp, Age, Category, Entry, Festival }
-import ./films { Film, Maker, RunningTime }
+import ./films { Film, Maker, RunningTime, Status, Submission }
 import ./recommendation { LeftOut }
 import ./samples { day, sample_atlas }
-import ./season { Advice, Season }
+import ./season { Advice, Season, Verdict }
 import ./showings { Audience, Showing }
 
 // Dublin isn't in the atlas. It's here so that Ireland isn't wholly inside the UK.
@@ -26,6 +27,7 @@ table Region | title: Str | towns: [Town] {
 
 // Days, ages and running times are all this small, so that they often fall on a limit.
 type Small = Int where 0 <= it <= 3
+type Today = Int where -2 <= it <= 4
 type Few<T> = List<T> where it.size <= 6
 type UpToTwo<T> = List<T> where it.size <= 2
 type OneToThree<T> = List<T> where 1 <= it.size <= 3
@@ -53,7 +55,12 @@ data Span { low: Small?, high: Small? }
 data Limits { seconds: Span, ages: Span, goes_by_oldest: Bool, help: Help }
 data Section { premieres: UpToTwo<Region>, limits: Limits? }
 
+// The film's entry at a festival. `pick` wraps around the festival's sections.
+data Made { pick: Small, status: Status }
+
 data Fest {
+  days_closed: Small?,  // between its deadline and the day that it opens
+  made: Made?,
   opens: Small,
   extra_days: Small,
   reaches: OneToThree<Reach>,
@@ -115,9 +122,37 @@ fn Limits.broken_by(self, movie: Movie, ages_on: Int) -> List<Text> {
   reasons
 }
 
+type Phase = open | closed | running | over
+
+fn Fest.phase(self, today: Int?) -> Phase {
+  now = today else return :open
+  if now > @opens + @extra_days { return :over }
+  if now >= @opens { return :running }
+  if @days_closed is some(days) and @opens - now <= days { :closed } else { :open }
+}
+
+fn Fest.has_screened(self, today: Int?) -> Bool {
+  @phase(today) is :running | :over and @made?.status is some(:submitted | :selected)
+}
+
 data Choice { number: Int, fest: Fest, section_number: Int, section: Section }
 
 fn Choice.label(self) -> Text { "{@number}/{@section_number}" }
+
+fn Choice.status(self) -> Status? {
+  made = try @fest.made
+  if made.pick % @fest.sections.size == @section_number { made.status } else { none }
+}
+
+fn Choice.stands(self) -> Bool { @status() is some(:submitted | :selected) }
+
+fn Choice.rank(self) -> Int {
+  match @status() {
+    some(:selected) => 0
+    some(:submitted) => 1
+    else => 2
+  }
+}
 
 fn Choice.areas(self) -> List<Region> { @fest.premieres + @section.premieres }
 
@@ -131,11 +166,23 @@ fn Choice.is_spoiled_by(self, other: Choice) -> Bool {
   other.number != @number and other.fest.reaches.any(reach => @is_spoiled(other.fest.opens, reach))
 }
 
-fn Choice.reasons_against(self, movie: Movie) -> List<Text> {
+fn Choice.reasons_against(self, movie: Movie, fests: [Fest], today: Int?) -> List<Text> {
   var reasons = List<Text>()
   if @section.limits is some(limits) { reasons += limits.broken_by(movie, @fest.ages_on) }
   for number, event in movie.past {
     if @minds(event.reach) { reasons.push("past {number}") }
+  }
+
+  for number, fest in fests {
+    if number != @number and fest.has_screened(today) and fest.reaches.any(reach => @minds(reach)) {
+      reasons.push("{number}")
+    }
+  }
+
+  if @fest.made?.status == :rejected {
+    reasons.push("turned_down")
+  } else if @fest.phase(today) is not :open and not @stands() {
+    reasons.push("entries_closed")
   }
 
   reasons
@@ -152,15 +199,16 @@ fn all_choices(fests: [Fest]) -> List<Choice> {
   choices
 }
 
-// The choices that are taken, and a line for each one that gives way to another festival's.
-fn preferred(choices: [Choice]) -> (List<Choice>, List<Text>) {
-  var chosen = List<Choice>(), passed_over = List<Text>()
-  for choice in choices {
+// The choices that are taken, and each one that gives way to another festival's, with a line on
+// why.
+fn preferred(choices: [Choice]) -> (List<Choice>, List<(Choice, Text)>) {
+  var chosen = List<Choice>(), passed_over = List<(Choice, Text)>()
+  for choice in choices.sorted_by(choice => choice.rank()) {
     if chosen.any(other => other.number == choice.number) { continue }
     if chosen.first_where(other => other.is_spoiled_by(choice) or choice.is_spoiled_by(other))
         is some(rival) {
       relation = if rival.is_spoiled_by(choice) { "spoils" } else { "is spoiled by" }
-      passed_over.push("{choice.label()} {relation} {rival.label()}")
+      passed_over.push((choice, "{choice.label()} {relation} {rival.label()}"))
     } else {
       chosen.push(choice)
     }
@@ -182,12 +230,14 @@ fn festival_clashes(eligible: [Choice]) -> List<Text> {
   clashes
 }
 
-fn vague_places(movie: Movie, eligible: [Choice]) -> Set<Text> {
+fn vague_places(movie: Movie, fests: [Fest], today: Int?, eligible: [Choice]) -> Set<Text> {
   var reaches = List<(Text, Reach)>(), found = Set<Text>()
   for number, event in movie.past { reaches.push(("past {number}", event.reach)) }
   for number, event in movie.plans { reaches.push(("plan {number}", event.reach)) }
-  for choice in eligible {
-    for reach in choice.fest.reaches { reaches.push(("{choice.number}", reach)) }
+  for number, fest in fests {
+    if fest.has_screened(today) or eligible.any(choice => choice.number == number) {
+      for reach in fest.reaches { reaches.push(("{number}", reach)) }
+    }
   }
 
   for (name, reach) in reaches {
@@ -236,7 +286,16 @@ fn maker(number: Int, child: Child) -> Maker {
   Maker { name: "child {number}", born }
 }
 
-fn film(movie: Movie) -> Film {
+// They're listed backward, since nothing should depend on their order.
+fn submissions(fests: [Fest]) -> List<Submission> {
+  all_choices(fests).reversed().filter_map(choice => Submission {
+    festival: "{choice.number}",
+    category: "{choice.section_number}",
+    status: try choice.status(),
+  })
+}
+
+fn film(movie: Movie, fests: [Fest]) -> Film {
   Film {
     title: "Snail",
     running_time: running_time(movie.seconds),
@@ -244,6 +303,7 @@ fn film(movie: Movie) -> Film {
     adult_jobs: job_names(movie.jobs),
     past_showings: showings("past", movie.past),
     planned_showings: showings("plan", movie.plans),
+    entries: submissions(fests),
   }
 }
 
@@ -268,6 +328,7 @@ fn category(number: Int, section: Section) -> Category {
 fn festival(number: Int, fest: Fest) -> Festival {
   Festival {
     name: "{number}",
+    deadline: fest.days_closed.map(days => date(fest.opens - days - 1)),
     first_day: date(fest.opens),
     last_day: date(fest.opens + fest.extra_days),
     audiences: fest.reaches.map(audience),
@@ -291,6 +352,16 @@ fn reason(refusal: Refusal) -> Text {
   }
 }
 
+fn reasons(verdict: Verdict) -> List<Text> {
+  broken = verdict.refusals.map(reason)
+  if verdict.barrier is some(barrier) { broken + ["{barrier.name}"] } else { broken }
+}
+
+fn withdrawal(withdrawn: Withdrawal) -> Text {
+  entry = withdrawn.entry
+  obstacle(LeftOut { entry, obstacle: withdrawn.obstacle else return "{label(entry)} is refused" })
+}
+
 fn obstacle(left_out: LeftOut) -> Text {
   match left_out.obstacle {
     :would_spoil(rival) => "{label(left_out.entry)} spoils {label(rival)}"
@@ -298,35 +369,73 @@ fn obstacle(left_out: LeftOut) -> Text {
   }
 }
 
-fn compare(fests: [Fest], movie: Movie) {
+// A deadline or an entry without today is refused, as is a past showing after it. Other tests cover
+// those, so here they're dropped.
+fn compare(fests: [Fest], movie: Movie, today: Today? = none) {
+  now = today else return compare_valid(
+    fests.map(fest => Fest { ..fest, days_closed: none, made: none }),
+    movie,
+    none,
+  )
+  compare_valid(fests, Movie { ..movie, past: movie.past.filter(event => event.day <= now) }, now)
+}
+
+fn compare_valid(fests: [Fest], movie: Movie, today: Int?) {
   festivals = List.filled_by(fests.size, at => festival(at, fests[at]))
-  advice = Season(sample_atlas(), job_names(Job.all), festivals).advise(film(movie))
+  season = Season(sample_atlas(), job_names(Job.all), festivals)
+  advice = season.advise_on(film(movie, fests), today.map(date))
+  if today is none { expect season.advise(film(movie, fests)) == advice }
 
-  choices = all_choices(fests)
-  expect advice.verdicts.map(verdict => (label(verdict.entry), verdict.refusals.map(reason)))
-    == choices.map(choice => (choice.label(), choice.reasons_against(movie)))
+  expect advice.unconfirmed.map(begun => begun.name)
+    == List
+      .filled_by(fests.size, at => at)
+      .filter(at => fests[at].has_screened(today) and fests[at].made?.status == :submitted)
+      .map(at => "{at}")
+  expect advice.overdue
+    == showings("plan", movie.plans).filter(plan => today is some(now) and plan.date < date(now))
 
-  eligible = choices.filter(choice => choice.reasons_against(movie).is_empty())
+  choices = all_choices(fests).filter(choice => choice.fest.phase(today) is not :over)
+  expect advice.verdicts.map(verdict => (label(verdict.entry), reasons(verdict)))
+    == choices.map(choice => (choice.label(), choice.reasons_against(movie, fests, today)))
+
+  eligible = choices.filter(choice => choice.reasons_against(movie, fests, today).is_empty())
   expect advice.eligible.map(label) == eligible.map(choice => choice.label())
   expect festival_clashes(eligible) == advice.festival_risks.flat_map(risk => {
     risk.losses.map(loss => "{risk.festival.name} spoils {label(loss.entry)}")
   })
 
   expect Set.of(advice.doubts.map(doubt => "{doubt.showing} in {doubt.place} or {doubt.area}"))
-    == vague_places(movie, eligible)
+    == vague_places(movie, fests, today, eligible)
 
   (chosen, passed_over) = preferred(eligible)
   expect advice.recommendation.entries.map(label) == chosen.map(choice => choice.label())
-  expect advice.recommendation.left_out.map(obstacle) == passed_over
+  expect advice.recommendation.left_out.map(obstacle) == passed_over.map(((_, line)) => line)
+
+  actions = advice.actions
+  standing = choices.filter(choice => choice.stands())
+  expect actions.keep.map(kept => (label(kept.entry), some(kept.status)))
+    == standing
+      .filter(choice => chosen.has(choice))
+      .map(choice => (choice.label(), choice.status()))
+  expect actions.withdraw.map(withdrawal)
+    == standing.filter(choice => not chosen.has(choice)).map(choice => {
+      passed_over.first_where(((other, _)) => other == choice)?.1 else "{choice.label()} is refused"
+    })
+
+  expect actions.enter.map(label)
+    == chosen.filter(choice => not choice.stands()).map(choice => choice.label())
+  expect actions.leave_out.map(obstacle)
+    == passed_over.filter(((choice, _)) => not choice.stands()).map(((_, line)) => line)
 
   expect advice.showing_risks.size == movie.plans.size and advice.timings.size == movie.plans.size
   for at, plan in movie.plans {
-    spoiled = eligible.filter(choice => choice.is_spoiled(plan.day, plan.reach))
+    first_day = if today is some(now) { max(plan.day, now) } else { plan.day }
+    spoiled = eligible.filter(choice => choice.is_spoiled(first_day, plan.reach))
     expect advice.showing_risks[at].losses.map(loss => label(loss.entry))
       == spoiled.map(choice => choice.label())
 
     for on in plan.day..=8 {
-      is_safe = not chosen.any(choice => choice.is_spoiled(on, plan.reach))
+      is_safe = on >= first_day and not chosen.any(choice => choice.is_spoiled(on, plan.reach))
       expect advice.timings[at].allows(date(on)) == is_safe
     }
   }
@@ -334,14 +443,28 @@ fn compare(fests: [Fest], movie: Movie) {
 
 test "advice matches the model" (fests: Few<Fest>, movie: Movie) { compare(fests, movie) }
 
-// Above, a film is refused so often that few entries are left to clash.
-test "advice matches the model when every category is open" (fests: Few<Fest>, movie: Movie) {
-  open = fests.map(fest => Fest {
+test "advice matches the model during the season" (fests: Few<Fest>, movie: Movie, today: Today) {
+  compare(fests, movie, today)
+}
+
+fn without_limits(fests: [Fest]) -> List<Fest> {
+  fests.map(fest => Fest {
     ..fest,
     sections: fest.sections.map(section => Section { ..section, limits: none }),
   })
+}
 
-  compare(open, Movie { ..movie, past: [] })
+// Above, a film is refused so often that few entries are left to clash.
+test "advice matches the model when every category is open" (fests: Few<Fest>, movie: Movie) {
+  compare(without_limits(fests), Movie { ..movie, past: [] })
+}
+
+test "advice matches the model during the season when no category has limits" (
+  fests: Few<Fest>,
+  movie: Movie,
+  today: Today,
+) {
+  compare(without_limits(fests), Movie { ..movie, past: [] }, today)
 }
 
 test "a verdict matches the model when a category has limits" (
