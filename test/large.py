@@ -35,12 +35,44 @@ film = {
 }
 club = {"places": places, "jobs": [], "festivals": festivals, "films": [film]}
 
-report = subprocess.run(
-    [os.environ["PROGRAM"]], input=json.dumps(club), stdout=subprocess.PIPE, text=True, check=True
-).stdout
+
+def advise():
+    return subprocess.run(
+        [os.environ["PROGRAM"]], input=json.dumps(club), stdout=subprocess.PIPE, text=True, check=True
+    ).stdout
+
+
+def lines_under(heading):
+    return report.split(f"{heading}:\n")[1].split("\n\n")[0].splitlines()
+
+
+report = advise()
 
 # Only the first festival in each country can be entered.
-entered = report.split("Enter:\n")[1].split("\n\n")[0].splitlines()
+entered = lines_under("Enter")
 assert entered == [f"  {day(n)}  Festival {n} / Juniors" for n in range(countries)], entered
 last = countries - 1
+assert report.endswith(f"Posting should wait until after Festival {last} ends on {day(last)}\n")
+
+# The film is submitted everywhere, and the first festivals are over. Each has used up its country's
+# premiere, and the other countries' first festivals are kept.
+today = countries // 2
+club["today"] = day(today)
+for festival in festivals:
+    festival["deadline"] = day(-1)
+film["entries"] = [
+    {"festival": f"Festival {n}", "category": "Juniors", "status": "submitted"} for n in range(count)
+]
+report = advise()
+
+assert len(lines_under("Bring up to date")) == (today + 1) + 1  # the festivals, and the posting
+assert lines_under("Keep") == [
+    f"  {day(n)}  Festival {n} / Juniors (submitted)" for n in range(today, countries)
+]
+assert lines_under("Withdraw") == [
+    f"  Festival {n} / Juniors, which "
+    + ("the film isn't eligible for" if n % countries <= today else f"Festival {n % countries} would spoil")
+    for n in range(countries, count)
+]
+assert "Enter:" not in report and "Leave out:" not in report
 assert report.endswith(f"Posting should wait until after Festival {last} ends on {day(last)}\n")
