@@ -20,6 +20,8 @@ pub data Actions {
 
 // The order in which entries are chosen: selected, then submitted, then the rest.
 pub fn by_priority(film: Film, entries: [Entry]) -> List<Entry> {
+  claim every entry: Entry { result.has(entry) == entries.has(entry) }
+
   entries.filter(entry => standing_status(film, entry) == :selected)
     + entries.filter(entry => standing_status(film, entry) == :submitted)
     + entries.filter(entry => not is_standing(film, entry))

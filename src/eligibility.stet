@@ -30,15 +30,11 @@ pub fn refusals(film: Film, shown_by: [Festival], entry: Entry, atlas: Atlas) ->
   }
 
   claim every showing in film.past_showings {
-    if entry.excludes(showing.audience, atlas) {
-      any refusal in result { refusal is :already_shown(name, _) and name == showing.name }
-    }
+    if entry.excludes(showing.audience, atlas) { blames(result, showing.name) }
   }
 
   claim every festival in shown_by {
-    if entry.excludes_festival(festival, atlas) {
-      any refusal in result { refusal is :already_shown(name, _) and name == festival.name }
-    }
+    if entry.excludes_festival(festival, atlas) { blames(result, festival.name) }
   }
 
   time_refusals(film.running_time, entry.category)
@@ -91,6 +87,10 @@ pub spec fn is_justified(
           and any audience in festival.audiences { entry.loses(area, audience, atlas) }
       }
   }
+}
+
+spec fn blames(refusals: [Refusal], showing: Text) -> Bool {
+  any refusal in refusals { refusal is :already_shown(name, _) and name == showing }
 }
 
 spec fn is_aged(makers: [Maker], name: Text, age: Int, date: Date) -> Bool {
@@ -174,6 +174,9 @@ spec fn is_premiere(film: Film, entry: Entry, atlas: Atlas) -> Bool {
 
 fn premiere_refusals(film: Film, entry: Entry, atlas: Atlas) -> List<Refusal> {
   claim result.is_empty() == is_premiere(film, entry, atlas)
+  claim every showing in film.past_showings {
+    if entry.excludes(showing.audience, atlas) { blames(result, showing.name) }
+  }
 
   film.past_showings.filter_map(showing => {
     Refusal.already_shown(showing.name, try entry.premiere_lost_to(showing.audience, atlas))
@@ -183,6 +186,10 @@ fn premiere_refusals(film: Film, entry: Entry, atlas: Atlas) -> List<Refusal> {
 fn festival_refusals(shown_by: [Festival], entry: Entry, atlas: Atlas) -> List<Refusal> {
   claim result.is_empty()
     == every festival in shown_by { not entry.excludes_festival(festival, atlas) }
+
+  claim every festival in shown_by {
+    if entry.excludes_festival(festival, atlas) { blames(result, festival.name) }
+  }
 
   shown_by.filter_map(festival => {
     Refusal.already_shown(festival.name, try entry.premiere_lost_at(festival, atlas))

@@ -3,6 +3,7 @@
 // spoiled and compatible, so that they can't share a mistake in those.
 
 import time { Date }
+import ./actions { by_priority }
 import ./festivals { Entry }
 import ./films { Film }
 import ./places { Atlas }
@@ -54,6 +55,13 @@ pub proof fn an_eligible_film_is_entered(season: Season, film: Film, today: Date
   claim if season.advise_on(film, today) returns advice {
     advice.recommendation.entries.is_empty()
       == every verdict in advice.verdicts { not verdict.is_eligible() }
+  }
+
+  // The first candidate is taken, as nothing is in its way.
+  prove if season.advise_on(film, today) returns advice {
+    if advice.eligible.first() is some(entry) {
+      by_priority(film, advice.eligible).has(entry) and not advice.recommendation.entries.is_empty()
+    }
   }
 
   // The first recommended entry is eligible, and so has a verdict that says so.
