@@ -29,6 +29,35 @@ pub fn by_priority(film: Film, entries: [Entry]) -> List<Entry> {
 
 // `listed` has every category of each festival that isn't over.
 pub fn find_actions(film: Film, listed: [Entry], recommendation: Recommendation) -> Actions {
+  spec made = listed.filter(entry => is_standing(film, entry))
+
+  // A standing entry is kept if it was chosen, and otherwise withdrawn.
+  claim result.keep.map(kept => kept.entry)
+    == made.filter(entry => recommendation.entries.has(entry))
+  claim every entry in listed {
+    if is_standing(film, entry) and recommendation.entries.has(entry) {
+      any kept in result.keep { kept.entry == entry }
+    }
+  }
+
+  claim every kept in result.keep { standing_status(film, kept.entry) == kept.status }
+  claim result.withdraw.map(withdrawal => withdrawal.entry)
+    == made.filter(entry => not recommendation.entries.has(entry))
+
+  claim every withdrawal in result.withdraw {
+    if withdrawal.obstacle is some(obstacle) {
+      any left in recommendation.left_out {
+        left.entry == withdrawal.entry and left.obstacle == obstacle
+      }
+    } else {
+      every left in recommendation.left_out { left.entry != withdrawal.entry }
+    }
+  }
+
+  claim result.enter == recommendation.entries.filter(entry => not is_standing(film, entry))
+  claim result.leave_out
+    == recommendation.left_out.filter(left => not is_standing(film, left.entry))
+
   Recommendation { entries: chosen, left_out } = recommendation
   standing = listed.filter(entry => is_standing(film, entry))
   Actions {

@@ -50,6 +50,73 @@ pub proof fn no_premiere_is_lost_to_a_planned_showing(
   }
 }
 
+pub proof fn no_premiere_survives_a_festival_that_has_shown_the_film(
+  season: Season,
+  film: Film,
+  today: Date,
+) {
+  claim if season.advise_on(film, today) returns advice {
+    every festival in season.festivals {
+      every made in film.entries {
+        if made.festival == festival.name
+            and made.status != :rejected
+            and festival.first_day <= today {
+          every entry in advice.eligible {
+            every audience in festival.audiences {
+              entry.festival.name == festival.name or keeps_premiere(entry, audience, season.atlas)
+            }
+          }
+        }
+      }
+    }
+  }
+
+  prove if season.advise_on(film, today) returns advice {
+    every festival in season.festivals {
+      every made in film.entries {
+        if made.festival == festival.name
+            and made.status != :rejected
+            and festival.first_day <= today {
+          advice.shown_by.has(festival)
+        }
+      }
+    }
+  }
+
+  prove if season.advise_on(film, today) returns advice {
+    every festival in advice.shown_by {
+      every entry in advice.eligible { not entry.excludes_festival(festival, season.atlas) }
+    }
+  }
+}
+
+pub proof fn no_new_entry_is_too_late_or_already_rejected(season: Season, film: Film, today: Date) {
+  claim if season.advise_on(film, today) returns advice {
+    every entry in advice.actions.enter {
+      today < entry.festival.first_day
+        and (if entry.festival.deadline is some(deadline) { today <= deadline })
+        and every made in film.entries {
+          made.festival != entry.festival.name or made.status != :rejected
+        }
+    }
+  }
+}
+
+// So what's said here of the recommended entries holds of those to keep and to enter, together.
+pub proof fn the_recommendation_is_what_to_keep_and_enter(
+  season: Season,
+  film: Film,
+  today: Date?,
+) {
+  claim if season.advise_on(film, today) returns advice {
+    every entry: Entry {
+      advice.recommendation.entries.has(entry)
+        == (advice.actions.enter.has(entry)
+          or any kept in advice.actions.keep { kept.entry == entry })
+    }
+  }
+}
+
 // Recommending nothing would keep all of those, so that happens only if no category is open.
 pub proof fn an_eligible_film_is_entered(season: Season, film: Film, today: Date?) {
   claim if season.advise_on(film, today) returns advice {

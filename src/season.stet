@@ -157,9 +157,14 @@ pub fn Season.advise_on(self, film: Film, today: Date?) -> Advice fails NameErro
   }
 
   claim if succeeds {
-    every entry in result.recommendation.entries {
+    every entry in result.eligible {
       is_eligible(film, result.shown_by, entry, @atlas)
+        and result.verdicts.map(verdict => verdict.entry).has(entry)
     }
+  }
+
+  claim if succeeds {
+    every entry in result.recommendation.entries { result.eligible.has(entry) }
   }
 
   claim if succeeds { are_compatible(result.recommendation.entries, @atlas) }
