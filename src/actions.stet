@@ -21,10 +21,21 @@ pub data Actions {
 // The order in which entries are chosen: selected, then submitted, then the rest.
 pub fn by_priority(film: Film, entries: [Entry]) -> List<Entry> {
   claim every entry: Entry { result.has(entry) == entries.has(entry) }
+  claim every j in 0..result.size {
+    every i in 0..j { rank(film, result[i]) <= rank(film, result[j]) }
+  }
 
   entries.filter(entry => standing_status(film, entry) == :selected)
     + entries.filter(entry => standing_status(film, entry) == :submitted)
     + entries.filter(entry => not is_standing(film, entry))
+}
+
+pub spec fn rank(film: Film, entry: Entry) -> Int {
+  match standing_status(film, entry) {
+    some(:selected) => 0
+    some(:submitted) => 1
+    else => 2
+  }
 }
 
 // `listed` has every category of each festival that isn't over.
@@ -43,6 +54,12 @@ pub fn find_actions(film: Film, listed: [Entry], recommendation: Recommendation)
   claim every kept in result.keep { standing_status(film, kept.entry) == kept.status }
   claim result.withdraw.map(withdrawal => withdrawal.entry)
     == made.filter(entry => not recommendation.entries.has(entry))
+
+  claim every entry in listed {
+    if is_standing(film, entry) and not recommendation.entries.has(entry) {
+      any withdrawal in result.withdraw { withdrawal.entry == entry }
+    }
+  }
 
   claim every withdrawal in result.withdraw {
     if withdrawal.obstacle is some(obstacle) {

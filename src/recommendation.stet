@@ -31,6 +31,13 @@ pub fn recommend(candidates: [Entry], atlas: Atlas) -> Recommendation {
     candidates.has(left.entry) and stands_in_way(left.obstacle, left.entry, result.entries, atlas)
   }
 
+  // What it gave way to comes before it.
+  claim every left in result.left_out {
+    any at in 0..candidates.size {
+      candidates[at] == left.entry and candidates[..at].has(rival_in(left.obstacle))
+    }
+  }
+
   var entries = List<Entry>(), left_out = List<LeftOut>()
   for entry in candidates {
     if entries.any(chosen => chosen.is_at(entry.festival)) { continue }
@@ -80,6 +87,12 @@ spec fn stands_in_way(obstacle: Obstacle, entry: Entry, chosen: [Entry], atlas: 
   match obstacle {
     :would_spoil(rival) => chosen.has(rival) and disqualifies(entry.festival, rival, atlas)
     :spoiled_by(rival) => chosen.has(rival) and disqualifies(rival.festival, entry, atlas)
+  }
+}
+
+pub spec fn rival_in(obstacle: Obstacle) -> Entry {
+  match obstacle {
+    :would_spoil(rival) | :spoiled_by(rival) => rival
   }
 }
 

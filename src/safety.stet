@@ -5,8 +5,10 @@
 import time { Date }
 import ./actions { by_priority }
 import ./festivals { Entry }
-import ./films { Film }
+import ./films { Film, Submission }
 import ./places { Atlas }
+import ./progress { is_standing, is_valid_record }
+import ./recommendation { recommend, rival_in }
 import ./season { Season }
 import ./showings { Audience }
 
@@ -117,6 +119,89 @@ pub proof fn the_recommendation_is_what_to_keep_and_enter(
   }
 }
 
+// An entry is given up only if the film can't have it, or for a clash with another that's been
+// made.
+pub proof fn no_entry_is_given_up_for_a_new_one(season: Season, film: Film, today: Date) {
+  claim if season.advise_on(film, today) returns advice {
+    every withdrawal in advice.actions.withdraw {
+      if withdrawal.obstacle is some(obstacle) {
+        advice.recommendation.entries.has(rival_in(obstacle))
+          and any made in film.entries { is_live(made, rival_in(obstacle)) }
+      } else {
+        not advice.eligible.has(withdrawal.entry)
+      }
+    }
+  }
+
+  if season.advise_on(film, today) returns advice {
+    prove every entry in advice.eligible { season.entries().has(entry) }
+    prove every one in advice.eligible {
+      every other in advice.eligible {
+        if one.is_at(other.festival) and is_standing(film, one) and is_standing(film, other) {
+          one == other
+        }
+      }
+    } by {
+      one_entry_stands_at_a_festival(season, film, today, one, other)
+    }
+
+    standing_entries_come_first(film, advice.eligible, season.atlas)
+    prove every withdrawal in advice.actions.withdraw {
+      is_standing(film, withdrawal.entry)
+        and not advice.recommendation.entries.has(withdrawal.entry)
+    }
+
+    prove every entry in advice.eligible {
+      if is_standing(film, entry) and not advice.recommendation.entries.has(entry) {
+        any left in advice.recommendation.left_out { left.entry == entry }
+      }
+    }
+  }
+}
+
+// Nor is one given up because its festival has closed to new entries.
+pub proof fn no_entry_is_barred_once_made(season: Season, film: Film, today: Date) {
+  claim if season.advise_on(film, today) returns advice {
+    every verdict in advice.verdicts {
+      if any made in film.entries { is_live(made, verdict.entry) } { verdict.barrier is none }
+    }
+  }
+}
+
+pub proof fn no_category_is_barred_without_cause(season: Season, film: Film, today: Date) {
+  claim if season.advise_on(film, today) returns advice {
+    every verdict in advice.verdicts {
+      match verdict.barrier {
+        none => true
+        some(:turned_down) => any made in film.entries {
+          made.festival == verdict.entry.festival.name and made.status == :rejected
+        }
+        some(:entries_closed) => verdict.entry.festival.first_day <= today
+          or (verdict.entry.festival.deadline is some(deadline) and deadline < today)
+      }
+    }
+  }
+}
+
+pub proof fn no_entry_is_forgotten(season: Season, film: Film, today: Date) {
+  claim if season.advise_on(film, today) returns advice {
+    every entry in season.entries() {
+      if today <= entry.festival.last_day and any made in film.entries { is_live(made, entry) } {
+        (any kept in advice.actions.keep { kept.entry == entry })
+          or any withdrawal in advice.actions.withdraw { withdrawal.entry == entry }
+      }
+    }
+  }
+
+  prove if season.advise_on(film, today) returns advice {
+    every entry in season.entries() {
+      if today <= entry.festival.last_day {
+        advice.verdicts.map(verdict => verdict.entry).has(entry)
+      }
+    }
+  }
+}
+
 // Recommending nothing would keep all of those, so that happens only if no category is open.
 pub proof fn an_eligible_film_is_entered(season: Season, film: Film, today: Date?) {
   claim if season.advise_on(film, today) returns advice {
@@ -138,6 +223,56 @@ pub proof fn an_eligible_film_is_entered(season: Season, film: Film, today: Date
         and any verdict in advice.verdicts { verdict.entry == entry and verdict.is_eligible() }
     }
   }
+}
+
+proof fn one_entry_stands_at_a_festival(
+  season: Season,
+  film: Film,
+  today: Date,
+  one: Entry,
+  other: Entry,
+) {
+  require is_valid_record(film, season.festivals, today)
+  claim if season.entries() returns entries
+      and entries.has(one)
+      and entries.has(other)
+      and one.is_at(other.festival)
+      and is_standing(film, one)
+      and is_standing(film, other) {
+    one == other
+  }
+
+  prove if one.is_at(other.festival) and is_standing(film, one) and is_standing(film, other) {
+    one.category.name == other.category.name
+  }
+}
+
+proof fn standing_entries_come_first(film: Film, eligible: [Entry], atlas: Atlas) {
+  spec candidates = by_priority(film, eligible)
+  claim if recommend(candidates, atlas) returns choice {
+    every left in choice.left_out {
+      if is_standing(film, left.entry) {
+        is_standing(film, rival_in(left.obstacle)) and choice.entries.has(rival_in(left.obstacle))
+      }
+    }
+  }
+
+  claim if recommend(candidates, atlas) returns choice {
+    every entry in eligible {
+      if is_standing(film, entry) {
+        (any left in choice.left_out { left.entry == entry }) or any chosen in choice.entries {
+          chosen.is_at(entry.festival) and is_standing(film, chosen)
+        }
+      }
+    }
+  }
+}
+
+// The teacher made this entry, and it hasn't been rejected.
+spec fn is_live(made: Submission, entry: Entry) -> Bool {
+  made.festival == entry.festival.name
+    and made.category == entry.category.name
+    and made.status != :rejected
 }
 
 spec fn keeps_premiere(entry: Entry, audience: Audience, atlas: Atlas) -> Bool {

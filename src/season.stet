@@ -40,6 +40,19 @@ pub type Season {
   jobs: List<Text>,
   pub readonly festivals: List<Festival>,
 }
+  // A film's entries go by name, so a name has to mean just one festival, or one of its categories.
+  claim every one in @festivals {
+    every other in @festivals {
+      if one.name == other.name { one == other }
+    }
+  }
+  claim every festival in @festivals {
+    every one in festival.categories {
+      every other in festival.categories {
+        if one.name == other.name { one == other }
+      }
+    }
+  }
 
 // `jobs` names all that adults might do. Festivals and their categories go in order of preference.
 pub fn Season.new(
@@ -61,8 +74,9 @@ pub fn Season.new(
 
   check_distinct("job", jobs)
   check_distinct("festival", festivals.map(festival => festival.name))
-  season = Season { atlas, jobs, festivals }
-  for festival in season.festivals { season.check_festival(festival) }
+  var season = Season { atlas, jobs, festivals: [] }
+  for festival in festivals { season.check_festival(festival) }
+  season.festivals = festivals
   season
 }
 
