@@ -21,6 +21,13 @@ Enter Under 12s at London Young Reels
 Posting waits until after 2027-05-16
 END
 
+run_as_caller examples/mid_season.stet
+diff - out <<END
+Withdraw New at Autumn Reels
+Keep New at Spring Reels
+Enter Open at Autumn Reels
+END
+
 run_as_caller src/fixtures/existing_caller.stet
 diff - out <<END
 age
