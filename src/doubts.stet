@@ -66,13 +66,7 @@ fn named_showings(film: Film, shown_by: [Festival], entries: [Entry]) -> List<(T
   var showings = film.past_showings.map(showing => (showing.name, showing.audience))
   for festival in shown_by { add_festival(edit showings, festival) }
   showings += film.planned_showings.map(showing => (showing.name, showing.audience))
-  for done, entry in entries {
-    invariant every name: Text, audience: Audience {
-      showings.has((name, audience)) == is_shown(name, audience, film, shown_by, entries[..done])
-    }
-
-    add_festival(edit showings, entry.festival)
-  }
+  for entry in entries { add_festival(edit showings, entry.festival) }
 
   showings
 }

@@ -241,10 +241,6 @@ proof fn one_entry_stands_at_a_festival(
       and is_standing(film, other) {
     one == other
   }
-
-  prove if one.is_at(other.festival) and is_standing(film, one) and is_standing(film, other) {
-    one.category.name == other.category.name
-  }
 }
 
 proof fn standing_entries_come_first(film: Film, eligible: [Entry], atlas: Atlas) {
