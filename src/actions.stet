@@ -21,6 +21,10 @@ pub data Actions {
 // The order in which entries are chosen: selected, then submitted, then the rest.
 pub fn by_priority(film: Film, entries: [Entry]) -> List<Entry> {
   claim every entry: Entry { result.has(entry) == entries.has(entry) }
+  claim result
+    == entries.filter(entry => rank(film, entry) == 0)
+      + entries.filter(entry => rank(film, entry) == 1)
+      + entries.filter(entry => rank(film, entry) == 2)
   claim every j in 0..result.size {
     every i in 0..j { rank(film, result[i]) <= rank(film, result[j]) }
   }
