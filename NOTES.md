@@ -28,12 +28,13 @@ The spec doesn't settle these. Each says what the program does until the owner d
 
 ## Other rules
 Choosing entries:
-- Selected entries are chosen first, then submitted ones, then the rest, each in the file's order of
-  festivals. One that comes earlier wins, even if it costs two later ones.
+- Selected entries, submitted ones and the rest are each taken in the file's order of festivals. One
+  that comes earlier wins, even if it costs two later ones.
 - A film gets one category at each festival: the first in that order that it's eligible for and that
   clashes with no entry already chosen. So a favourite's first category can cost another festival,
   even if its second would have allowed both, and another category can replace one that's withdrawn.
-- Every entry to keep or to enter is assumed to be selected and shown, from the festival's first day.
+- Every entry to keep or to enter is assumed to be selected and shown, from the festival's first
+  day.
 - A film's own planned showings can be moved and festivals can't, so a planned showing never stops
   an entry from being recommended. It's told to wait instead.
 - Each film is judged by itself. Showing one never affects another, even one with the same title.
@@ -46,7 +47,6 @@ Premieres:
   doesn't use up the premieres that its own categories need.
 - Such a festival is blamed once for a category, after the film's own past showings. The area that's
   named is the first that's used up by the first of its audiences to use up any, as in "Clashes".
-- A planned showing dated before today is treated as planned for today.
 
 Places:
 - A screening "in England" doesn't count in London, but the report asks for a more exact place, if a

@@ -2,7 +2,8 @@
 
 Checks a children's film against festivals' rules. It finds the categories that the film is
 eligible for, shows which screenings, postings and festivals would spoil a premiere somewhere else,
-recommends entries that can all go ahead, and says which planned showings should wait.
+recommends entries that can all go ahead, and says which planned showings should wait. Given
+today's date and the entries that you've made, it follows each film through the season.
 
     stet build
     tmp/main examples/club.json
@@ -26,22 +27,18 @@ With no file, it reads standard input. It exits with 1 for a mistake in the file
 option or a file that can't be read, and 3 if the report couldn't be written.
 
 ## The file
-Start from a copy of examples/club.json. It has four lists. Fields marked ? can be left out.
+Start from a copy of examples/club.json. It has four lists, and `today`?, a date. Fields marked ?
+can be left out.
 
 | List | Each item has |
 |-|-|
 | `places` | `name`, and `within`?, the regions that it's wholly inside. `World` is built in |
 | `jobs` | just the name of a job that an adult might do |
-| `festivals` | `name`, `first_day`, `last_day`, `audiences` (how it shows films), `ages_on` (its reference date), `premiere_in`?, `categories` |
-| `films` | `title`, `running_time`, `makers` (each with `name` and `born`), `adult_jobs`, `past_showings`, `planned_showings`? |
+| `festivals` | `name`, `deadline`? (its last day for entries), `first_day`, `last_day`, `audiences` (how it shows films), `ages_on` (its reference date), `premiere_in`?, `categories` |
+| `films` | `title`, `running_time`, `makers` (each with `name` and `born`), `adult_jobs`, `past_showings`, `planned_showings`?, `entries`? |
 
 - **List festivals, and their categories, with your favourite first.** When two clash, the one
-  that's listed first is recommended.
-- **Keep the file up to date,** since the program doesn't know today's date or what you've entered.
-  - Move a festival that you've entered to the top, and keep it until its last day has passed, even
-    if entries have closed. Once it's out of the file, no showing is told to wait for it.
-  - Take out one that's over, or that closed before you entered.
-  - When a festival or a planned showing has shown the film, move that to `past_showings`.
+  that's listed first is recommended, unless you've already entered the other.
 - **List each place within every region that a festival cares about.** The program knows no
   geography, and won't warn you. Leeds isn't in England unless the file says so.
 - A category has a `name`, and any of these. Limits include their own value.
@@ -52,8 +49,33 @@ Start from a copy of examples/club.json. It has four lists. Fields marked ? can 
 - `premiere_in` lists the areas where the film must never have been shown publicly.
 - A showing has a `name`, a `date` and an `audience`. An audience is `{"screening": "Bristol"}`,
   `"online"`, `{"online_in": ["UK"]}` or `"private"`.
+- An entry has a `festival`, a `category` and a `status`: `"submitted"`, `"selected"` or
+  `"rejected"`. A film can have one at each festival.
+- A deadline or an entry needs `today`. A deadline has to be before `first_day`, and a past showing
+  can't be after `today`.
 - Dates are written `"2027-05-14"`, and running times `"4:30"` or `"1:04:30"`.
-- A place or a job has to be spelled exactly as in its list.
+- A place, a job, or an entry's festival or category has to be spelled exactly as in its list.
+
+## Through the season
+Set `today` each time, since no clock is read. Without it, no festival is ever closed or over.
+
+- A festival has *begun* from its first day on. It's *closed* after its deadline, or once begun.
+  It's *over* after its last day, and is then no longer listed.
+- Submitted and selected entries are *standing*. A begun festival is taken to have shown any film
+  with a standing entry there, which uses up premieres at every other festival. So **keep it in the
+  file, with its entries, even when it's over.**
+- A festival that rejected the film is a "no". So is a closed one, except in the category of a
+  standing entry.
+- Selected entries are chosen first, then submitted ones, then new ones.
+- When a planned showing has happened, move it to `past_showings`. One that's dated before `today`
+  is taken not to have happened, and to be planned for `today`.
+
+| Section | What it lists |
+|-|-|
+| `Bring up to date` | Begun festivals where the entry is still only submitted, and planned showings whose day has gone by |
+| `Withdraw` | Standing entries that the film isn't eligible for, or that clash with one that's kept. Once you've withdrawn one, take it out of `entries`, and add a past showing if the festival had already shown the film |
+| `Keep` | The other standing entries, until their festivals are over. Showings wait for these too |
+| `Enter` | New entries, with their deadlines |
 
 NOTES.md has the finer points, such as festivals that overlap.
 
@@ -61,36 +83,54 @@ NOTES.md has the finer points, such as festivals that overlap.
 In another project, run `stet add DIR club/eligibility`, where DIR is this folder, and then write
 `import club/eligibility`.
 
-`Season(Atlas(places), jobs, festivals).advise(film)` checks the names and returns an `Advice`,
-which has all that the report prints, as data. eligibility.stet lists the types, and
-examples/what_if.stet is a whole program. The library reads no files and no clock.
+`Season(Atlas(places), jobs, festivals).advise_on(film, today)` checks the names and dates, and
+returns an `Advice`, which has all that the report prints, as data. eligibility.stet lists the
+types, and examples/mid_season.stet is a whole program. The library reads no files and no clock.
+
+- `advice.actions` says what to withdraw, keep, enter and leave out. `advice.recommendation.entries`
+  has the kept entries and the new ones together.
+- Ask `verdict.is_eligible()`. A closed festival or a rejection is the verdict's `barrier`, and
+  isn't among its `refusals`.
+- `advise(film)` is the same with no date, as in examples/what_if.stet. It fails only for a wrong
+  name, and panics if it's given a deadline or an entry.
 
 ## What's proved and what's tested
 Proved, about the library's `Atlas`, `Season` and `Advice`:
 - **Names.** A season or a film is refused exactly when it mentions a place or a job that isn't
   listed, or repeats the name of a job, a festival or one festival's category. A list of places is
   refused if a region in it isn't listed, or if regions contain each other in a circle.
+- **Dates and entries.** The only other things that `advise_on` refuses, and it always does, are a
+  deadline or an entry without today's date, a past showing after it, an entry in a category that
+  isn't listed, and a second entry at one festival.
 - **Places.** An atlas has the listed places, the world and no others. A place is in itself, the
   world and whatever contains a region that it's listed within, and in nothing else. A screening
   counts in just those regions, an unrestricted posting everywhere, a restricted one in each area
   that shares a listed place with its regions, and a private showing nowhere.
-- **Verdicts.** Each festival's own categories get a verdict, in the file's order. It's "eligible"
-  exactly when the film meets the rules on running time, adults' jobs, premieres, and ages on that
-  festival's reference date. Every broken rule is given, and each reason is true, with the right
-  names, ages and limits. A past showing is blamed for one of the premieres that it used up.
+- **Verdicts.** Each festival's own categories get a verdict, in the file's order, unless it's over.
+  It's "eligible" exactly when nothing bars it and the film meets the rules on running time, adults'
+  jobs, premieres, and ages on that festival's reference date. Every broken rule is given, and each
+  reason is true, with the right names, ages and limits. A past showing, or a festival that has
+  shown the film, is blamed for one of the premieres that it used up. A category is barred only if
+  its festival has closed or rejected the film, and never if it has a standing entry.
 - **Clashes.** Each planned showing, and each festival that the film could enter, is listed with
   exactly the eligible entries that it would spoil, and no other festival is. The area that's named
   is one whose premiere the entry needs, and in which that showing counts.
-- **Entries.** Recommended entries are eligible, are at different festivals, and never disqualify
-  each other. There's at least one if any category is open. An eligible entry is passed over only
-  for a recommended one that comes before it in the file, and clashes with it or is at the same
-  festival. Unless an earlier category of its festival was taken, it's listed as left out, with a
-  recommended entry and a true account of which would spoil the other.
+- **Entries.** The recommended entries are just those to keep and to enter. They're eligible, are at
+  different festivals, and never disqualify each other. There's at least one if any category is
+  open. An eligible entry is passed over only for a recommended one that comes before it (selected,
+  submitted, then the rest, each in the file's order), and clashes with it or is at the same
+  festival. Unless another category of its festival was taken, it's listed as left out or to
+  withdraw, with a recommended entry and a true account of which would spoil the other.
+- **Entries that you've made.** Until its festival is over, a standing entry is listed to keep or to
+  withdraw. It's withdrawn only if the film breaks one of its rules, or for another standing entry
+  that's kept. A new entry is never at a festival that has closed or rejected the film.
+- **A festival that has shown the film** leaves it eligible for no other festival's category that
+  needs a premiere where it was shown.
 - **Waiting.** A planned showing that waits as advised spoils no recommended entry, and would spoil
   one on each day that it's told to wait. The entry that it waits for is a recommended one.
 - **Vague places.** A more exact place is asked for exactly when a screening's place is partly, and
   not wholly, in an area whose premiere an eligible entry needs. That covers past showings, planned
-  ones, and the festivals that the film could enter.
+  ones, and the festivals that have shown the film or that it could enter.
 - **Following the advice loses no premiere** to a past showing, a planned one or another
   recommended festival. src/safety.stet says that apart from the rules above.
 
@@ -98,22 +138,28 @@ Where the proofs stop:
 - They're about calls that return. That the program doesn't crash or hang is only tested.
 - They know only what's in the file. A vague screening is taken to be outside the area that you're
   asked about, and two regions overlap only if a place is listed in both.
-- They cover the advice from `Season.advise`. The modules beneath it take names on trust.
+- They cover the advice from `Season.advise_on` and `advise`. The modules beneath it take names on
+  trust.
 
 Checked at run time, whenever such a value is read or made: that a festival doesn't end before it
-starts, that no minimum is above its maximum or age limit below 0, and that there's at least one
-maker, audience, category and region for a restricted posting. A file that breaks one of those is
-refused, and a program that builds such a value panics.
+starts, that its deadline is before it starts, that no minimum is above its maximum or age limit
+below 0, and that there's at least one maker, audience, category and region for a restricted
+posting. A file that breaks one of those is refused, and a program that builds such a value panics.
 
 Only tested:
 - Reading the file, including that a misspelled field or a missing required one is refused. An
   optional one that you forget, such as `premiere_in` or `within`, goes unnoticed.
 - That a good list of places is accepted and one with a repeated name isn't, and which name an
   error blames.
+- That a festival drops out on the day after its last, and hasn't shown the film unless it has begun
+  and has a standing entry. That it's blamed only once, and the order of the reasons.
+- That each category of a closed or rejecting festival is marked "no", and not merely not entered.
+- What there is to bring up to date, and which planned showings are moved to today.
 - The command and its report: the wording, the order of the lines, and that they match the advice.
-- That another project can add the library, and that a long list of places doesn't slow the advice.
+- That another project can add the library, that a program from before `advise_on` still works, and
+  that a long list of places doesn't slow the advice.
 
 The advice is also compared with a slow model on generated seasons.
 
 The recommendation follows your order, and needn't be the largest possible set. A film takes under
-a second against 2,000 festivals in 2,000 towns.
+a second against 2,000 festivals in 2,000 towns, even with an entry at each.

@@ -2,7 +2,7 @@
 //
 //     advice = Season(Atlas(places), jobs, festivals).advise_on(film, today)
 //
-// These are the types that other projects can use. examples/what_if.stet is a whole program.
+// These are the types that other projects can use. examples/ has whole programs.
 
 pub module
 
