@@ -3,28 +3,31 @@
 ## Open questions
 The spec doesn't settle these. Each says what the program does until the owner decides.
 
-- **How is a withdrawal recorded?** There's no status for it, so the entry is taken out of the file.
-  One that's left in is taken to have been shown once its festival begins. If the festival had
-  already shown the film, that has to go in `past_showings`, or its premieres look unused.
-- **Should it say to withdraw from a festival that has begun?** It does, until the last day, if the
-  film isn't eligible or an entry that comes before it clashes. The film counts as shown anyway.
+- **Does withdrawing from a festival that has begun give back the premieres?** It doesn't. The
+  ticket has other festivals judge the film as if it had never been entered, but by then it counts
+  as shown, and rule 9 comes first. So an entry that's withdrawn on or after the festival's first
+  day still uses up premieres, even if it was only submitted. If the film wasn't in fact shown, the
+  way to say so is a `withdrawn_on` before the first day.
 
 ## Rules that must always hold
 1. A public screening counts in every region that contains its location, an unrestricted online
    posting counts everywhere, and a private showing counts nowhere.
 2. A child's age is the age on that festival's own reference date.
 3. I'm told that a film is eligible for a category exactly when it meets all of its rules (running
-   time, ages, adults' jobs and premiere conditions), the festival hasn't rejected it, and entries
-   are open or it has a standing entry there. A festival that's over isn't listed.
+   time, ages, adults' jobs and premiere conditions), the festival hasn't rejected it, I haven't
+   withdrawn from that category, and entries are open or it has a standing entry there. A festival
+   that's over isn't listed.
 4. I'm warned of every planned showing or festival that would spoil a category the film could enter.
 5. The entries to keep and to enter, taken together, never contain two that disqualify each other,
    and no festival that isn't over is left out without a reason.
 6. If I hold a showing back for as long as I'm told, it spoils no entry to keep or to enter, and I'm
    never told to wait longer than I need to.
 7. A misspelled place, job, rule or entry is refused, and never makes a film look eligible.
-8. An entry that I've made is never given up for one that I haven't, and I'm never told to enter a
+8. A standing entry is never given up for one that I haven't made, and I'm never told to enter a
    festival that has closed or rejected the film.
 9. A festival that has shown a film uses up its premieres elsewhere, as any public showing does.
+10. I'm never told to keep, withdraw or enter a category that I've withdrawn from.
+11. A file with no withdrawal gets the same report as before withdrawals could be recorded.
 
 ## Other rules
 Choosing entries:
@@ -37,14 +40,16 @@ Choosing entries:
   day.
 - A film's own planned showings can be moved and festivals can't, so a planned showing never stops
   an entry from being recommended. It's told to wait instead.
+- I can be told to withdraw from a festival that has begun, until its last day, if the film isn't
+  eligible or an entry that comes before it clashes. The film counts as shown anyway.
 - Each film is judged by itself. Showing one never affects another, even one with the same title.
 
 Premieres:
 - A premiere condition lasts through the festival's last day, since nobody knows which day the film
   will be shown. So two festivals that overlap can each spoil the other.
 - A past showing counts whatever its date, even one after the festival.
-- A begun festival has shown any film with a standing entry there, even one that isn't eligible. It
-  doesn't use up the premieres that its own categories need.
+- A begun festival has shown any film whose entry was standing as it began, even one that isn't
+  eligible. It doesn't use up the premieres that its own categories need.
 - Such a festival is blamed once for a category, after the film's own past showings. The area that's
   named is the first that's used up by the first of its audiences to use up any, as in "Clashes".
 
