@@ -18,7 +18,12 @@ pub data Film is Json {
 }
 
 // An entry that the teacher has made, and what has come of it.
-pub data Submission is Json { festival: Text, category: Text, status: Status }
+pub data Submission is Json {
+  festival: Text,
+  category: Text,
+  status: Status,  // a withdrawal leaves this as it was
+  withdrawn_on: Date? = none,
+}
 
 pub type Status = submitted | selected | rejected
 

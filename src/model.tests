@@ -56,7 +56,7 @@ data Limits { seconds: Span, ages: Span, goes_by_oldest: Bool, help: Help }
 data Section { premieres: UpToTwo<Region>, limits: Limits? }
 
 // The film's entry at a festival. `pick` wraps around the festival's sections.
-data Made { pick: Small, status: Status }
+data Made { pick: Small, status: Status, withdrawn_on: Today? }
 
 data Fest {
   days_closed: Small?,  // between its deadline and the day that it opens
@@ -139,9 +139,14 @@ data Choice { number: Int, fest: Fest, section_number: Int, section: Section }
 
 fn Choice.label(self) -> Text { "{@number}/{@section_number}" }
 
-fn Choice.status(self) -> Status? {
+fn Choice.made(self) -> Made? {
   made = try @fest.made
-  if made.pick % @fest.sections.size == @section_number { made.status } else { none }
+  if made.pick % @fest.sections.size == @section_number { made } else { none }
+}
+
+fn Choice.status(self) -> Status? {
+  made = try @made()
+  if made.withdrawn_on is none { made.status } else { none }
 }
 
 fn Choice.stands(self) -> Bool { @status() is some(:submitted | :selected) }
@@ -181,6 +186,8 @@ fn Choice.reasons_against(self, movie: Movie, fests: [Fest], today: Int?) -> Lis
 
   if @fest.made?.status == :rejected {
     reasons.push("turned_down")
+  } else if @made()?.withdrawn_on is some(on) {
+    reasons.push("withdrawn {date(on)}")
   } else if @fest.phase(today) is not :open and not @stands() {
     reasons.push("entries_closed")
   }
@@ -291,7 +298,8 @@ fn submissions(fests: [Fest]) -> List<Submission> {
   all_choices(fests).reversed().filter_map(choice => Submission {
     festival: "{choice.number}",
     category: "{choice.section_number}",
-    status: try choice.status(),
+    status: try choice.made()?.status,
+    withdrawn_on: choice.made()?.withdrawn_on.map(on => date(on)),
   })
 }
 
@@ -354,7 +362,11 @@ fn reason(refusal: Refusal) -> Text {
 
 fn reasons(verdict: Verdict) -> List<Text> {
   broken = verdict.refusals.map(reason)
-  if verdict.barrier is some(barrier) { broken + ["{barrier.name}"] } else { broken }
+  match verdict.barrier {
+    none => broken
+    some(:withdrawn(on)) => broken + ["withdrawn {on}"]
+    some(barrier) => broken + ["{barrier.name}"]
+  }
 }
 
 fn withdrawal(withdrawn: Withdrawal) -> Text {
@@ -369,15 +381,27 @@ fn obstacle(left_out: LeftOut) -> Text {
   }
 }
 
-// A deadline or an entry without today is refused, as is a past showing after it. Other tests cover
-// those, so here they're dropped.
+fn with_valid_withdrawal(made: Made, today: Int) -> Made {
+  is_valid = made.status != :rejected and made.withdrawn_on is some(on) and on <= today
+  if is_valid { made } else { Made { ..made, withdrawn_on: none } }
+}
+
+// A deadline or an entry without today is a mistake, as is a past showing or a withdrawal after it,
+// or the withdrawal of a rejected entry. Other tests cover those, so here they're dropped.
 fn compare(fests: [Fest], movie: Movie, today: Today? = none) {
   now = today else return compare_valid(
     fests.map(fest => Fest { ..fest, days_closed: none, made: none }),
     movie,
     none,
   )
-  compare_valid(fests, Movie { ..movie, past: movie.past.filter(event => event.day <= now) }, now)
+  compare_valid(
+    fests.map(fest => Fest {
+      ..fest,
+      made: fest.made.map(made => with_valid_withdrawal(made, now)),
+    }),
+    Movie { ..movie, past: movie.past.filter(event => event.day <= now) },
+    now,
+  )
 }
 
 fn compare_valid(fests: [Fest], movie: Movie, today: Int?) {
@@ -390,6 +414,7 @@ fn compare_valid(fests: [Fest], movie: Movie, today: Int?) {
     == List
       .filled_by(fests.size, at => at)
       .filter(at => fests[at].has_screened(today) and fests[at].made?.status == :submitted)
+      .filter(at => fests[at].made?.withdrawn_on is none)
       .map(at => "{at}")
   expect advice.overdue
     == showings("plan", movie.plans).filter(plan => today is some(now) and plan.date < date(now))

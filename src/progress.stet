@@ -104,13 +104,21 @@ pub fn is_over(festival: Festival, today: Date?) -> Bool {
   today is some(date) and date > festival.last_day
 }
 
-// The status of the film's entry in this very category, unless there's none or it was rejected.
+// The status of the film's entry in this very category, unless it was rejected or withdrawn.
 pub fn standing_status(film: Film, entry: Entry) -> Status? {
   film.entries.first_where(made => {
-    made.festival == entry.festival.name
-      and made.category == entry.category.name
-      and made.status is not :rejected
+    is_in_category(made, entry) and made.status is not :rejected and made.withdrawn_on is none
   })?.status
+}
+
+fn withdrawal_date(film: Film, entry: Entry) -> Date? {
+  film.entries.first_where(made => {
+    made.withdrawn_on is not none and is_in_category(made, entry)
+  })?.withdrawn_on
+}
+
+fn is_in_category(made: Submission, entry: Entry) -> Bool {
+  made.festival == entry.festival.name and made.category == entry.category.name
 }
 
 pub fn is_standing(film: Film, entry: Entry) -> Bool { standing_status(film, entry) is not none }
@@ -127,14 +135,17 @@ pub fn is_unconfirmed(festival: Festival, film: Film, today: Date?) -> Bool {
 }
 
 fn has_status_at(festival: Festival, film: Film, status: Status) -> Bool {
-  film.entries.any(made => made.festival == festival.name and made.status == status)
+  film.entries.any(made => {
+    made.festival == festival.name and made.status == status and made.withdrawn_on is none
+  })
 }
 
 // Why a category can't be entered, whether or not the film meets its rules.
-pub type Barrier = turned_down | entries_closed
+pub type Barrier = turned_down | entries_closed | withdrawn(date: Date)
 
 pub fn barrier(film: Film, entry: Entry, today: Date?) -> Barrier? {
   if has_status_at(entry.festival, film, :rejected) { return :turned_down }
+  if withdrawal_date(film, entry) is some(date) { return :withdrawn(date) }
   if is_closed(entry.festival, today) and not is_standing(film, entry) { return :entries_closed }
   none
 }

@@ -69,9 +69,12 @@ fn verdict_lines(verdict: Verdict) -> List<Text> {
   ["no   {label(verdict.entry)}"] + reasons.map(reason => "       {reason}")
 }
 
-table explain_barrier(barrier: Barrier) -> Str {
-  :turned_down    => "the festival turned it down"
-  :entries_closed => "entries have closed"
+fn explain_barrier(barrier: Barrier) -> Text {
+  match barrier {
+    :turned_down => "the festival turned it down"
+    :entries_closed => "entries have closed"
+    :withdrawn(date) => "it was withdrawn on {date}"
+  }
 }
 
 fn explain(refusal: Refusal, entry: Entry) -> Text {

@@ -1,6 +1,6 @@
 import ./festivals { Category, Festival }
 import ./films { Maker, RunningTime }
-import ./samples { day, entered, festival_in, sample_atlas, sample_film }
+import ./samples { day, entered, festival_in, sample_atlas, sample_film, withdrawn }
 import ./showings { Audience, Showing }
 
 fn report_on(festivals: [Festival], film: Film = sample_film()) -> Text {
@@ -325,4 +325,31 @@ test "a festival has shown a standing entry from its first day on, even one that
   rejected = Film { ..film, entries: [entered("Bristol", :rejected, "Teens")] }
   expect lines_under("Enter", report_as_of(today, festivals, rejected))
     == ["2027-05-14  London / Open"]
+}
+
+test "a withdrawal is its category's last reason, and the others are judged as with no entry" {
+  london = Festival {
+    ..festival_in("London", "2027-05-14", "2027-05-16"),
+    deadline: day("2027-03-01"),
+    categories: [Category { name: "Unaided", adults_may_do: :only([]) }, Category { name: "Open" }],
+  }
+
+  made = entered("London", each(:submitted, :selected), "Unaided")
+  film = Film { ..sample_film(), entries: [withdrawn(made, "2027-02-10")] }
+  unaided: List<Text> = [
+    "no   London / Unaided",
+    "       an adult did the editing",
+    "       it was withdrawn on 2027-02-10",
+  ]
+
+  open = report_as_of("2027-03-01", [london], film)
+  expect lines_under("Categories", open) == unaided + ["yes  London / Open"]
+  expect lines_under("Withdraw", open) == []
+  expect lines_under("Enter", open) == ["2027-05-14  London / Open (by 2027-03-01)"]
+
+  closed = report_as_of(each("2027-03-02", "2027-05-16"), [london], film)
+  expect lines_under("Categories", closed)
+    == unaided + ["no   London / Open", "       entries have closed"]
+  expect lines_under("Withdraw", closed) == [] and lines_under("Bring up to date", closed) == []
+  expect report_as_of("2027-05-17", [london], film) == report_as_of("2027-05-17", [london])
 }

@@ -178,6 +178,9 @@ pub proof fn no_category_is_barred_without_cause(season: Season, film: Film, tod
         }
         some(:entries_closed) => verdict.entry.festival.first_day <= today
           or (verdict.entry.festival.deadline is some(deadline) and deadline < today)
+        some(:withdrawn(date)) => any made in film.entries {
+          is_for(made, verdict.entry) and made.withdrawn_on == date
+        }
       }
     }
   }
@@ -264,11 +267,13 @@ proof fn standing_entries_come_first(film: Film, eligible: [Entry], atlas: Atlas
   }
 }
 
-// The teacher made this entry, and it hasn't been rejected.
+// The teacher made this entry, and it hasn't been rejected or withdrawn.
 spec fn is_live(made: Submission, entry: Entry) -> Bool {
-  made.festival == entry.festival.name
-    and made.category == entry.category.name
-    and made.status != :rejected
+  is_for(made, entry) and made.status != :rejected and made.withdrawn_on is none
+}
+
+spec fn is_for(made: Submission, entry: Entry) -> Bool {
+  made.festival == entry.festival.name and made.category == entry.category.name
 }
 
 spec fn keeps_premiere(entry: Entry, audience: Audience, atlas: Atlas) -> Bool {

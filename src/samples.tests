@@ -53,3 +53,7 @@ pub fn festival_in(place: Str, first: Str, last: Str, premiere_in: [Text] = []) 
 pub fn entered(festival: Str, status: Status, category: Str = "Open") -> Submission {
   Submission { festival, category, status }
 }
+
+pub fn withdrawn(made: Submission, date: Str) -> Submission {
+  Submission { ..made, withdrawn_on: day(date) }
+}
