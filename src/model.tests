@@ -132,6 +132,7 @@ fn Fest.phase(self, today: Int?) -> Phase {
 }
 
 fn Fest.has_screened(self, today: Int?) -> Bool {
+  if @made?.withdrawn_on is some(on) and @phase(on) is :open | :closed { return false }
   @phase(today) is :running | :over and @made?.status is some(:submitted | :selected)
 }
 

@@ -123,10 +123,14 @@ fn is_in_category(made: Submission, entry: Entry) -> Bool {
 
 pub fn is_standing(film: Film, entry: Entry) -> Bool { standing_status(film, entry) is not none }
 
-// A festival that has begun is taken to have shown any film with a standing entry there.
+// A festival is taken to have shown any film whose entry was standing as it began. A later
+// withdrawal can't undo a public showing.
 pub fn has_shown(festival: Festival, film: Film, today: Date?) -> Bool {
-  has_begun(festival, today)
-    and film.entries.any(made => made.festival == festival.name and made.status is not :rejected)
+  has_begun(festival, today) and film.entries.any(made => {
+    made.festival == festival.name
+      and made.status is not :rejected
+      and not (made.withdrawn_on is some(date) and date < festival.first_day)
+  })
 }
 
 // The festival has begun, and the teacher hasn't said whether it selected the film.

@@ -353,3 +353,22 @@ test "a withdrawal is its category's last reason, and the others are judged as w
   expect lines_under("Withdraw", closed) == [] and lines_under("Bring up to date", closed) == []
   expect report_as_of("2027-05-17", [london], film) == report_as_of("2027-05-17", [london])
 }
+
+test "a withdrawal saves the premieres only if it comes before the festival's first day" {
+  festivals = [
+    festival_in("Bristol", "2027-03-01", "2027-03-04"),
+    festival_in("London", "2027-05-14", "2027-05-16", ["UK"]),
+  ]
+
+  made = entered("Bristol", each(:submitted, :selected))
+  early = Film { ..sample_film(), entries: [withdrawn(made, "2027-02-28")] }
+  expect lines_under("Enter", report_as_of(each("2027-02-28", "2027-03-01"), festivals, early))
+    == ["2027-05-14  London / Open"]
+  expect report_as_of("2027-03-05", festivals, early) == report_as_of("2027-03-05", festivals)
+
+  date = each("2027-03-01", "2027-03-04", "2027-03-05")
+  report = report_as_of(date, festivals, Film { ..early, entries: [withdrawn(made, date)] })
+  expect report.contains("no   London / Open\n         Bristol has used up the UK premiere\n")
+  expect lines_under("Enter", report) == ["nothing, since no category is open to this film"]
+  expect lines_under("Bring up to date", report) == [] and lines_under("Withdraw", report) == []
+}

@@ -62,6 +62,7 @@ pub proof fn no_premiere_survives_a_festival_that_has_shown_the_film(
       every made in film.entries {
         if made.festival == festival.name
             and made.status != :rejected
+            and (if made.withdrawn_on is some(date) { festival.first_day <= date })
             and festival.first_day <= today {
           every entry in advice.eligible {
             every audience in festival.audiences {
@@ -78,6 +79,7 @@ pub proof fn no_premiere_survives_a_festival_that_has_shown_the_film(
       every made in film.entries {
         if made.festival == festival.name
             and made.status != :rejected
+            and (if made.withdrawn_on is some(date) { festival.first_day <= date })
             and festival.first_day <= today {
           advice.shown_by.has(festival)
         }
