@@ -23,7 +23,7 @@ pub data Submission is Json {
   category: Text,
   status: Status,  // a withdrawal leaves this as it was
   withdrawn_on: Date? = none,
-}
+} where status is not :rejected or withdrawn_on is none, "a rejected entry can't have withdrawn_on"
 
 pub type Status = submitted | selected | rejected
 

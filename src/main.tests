@@ -119,6 +119,29 @@ test "a mistake in an entry is named, whatever its status" with scenarios {
   })
 }
 
+// Runs the command on the example, with Moon Cheese withdrawn from Leeds on this date.
+fn run_with_withdrawal(status: Str, date: Str) -> CommandResult {
+  entry = `"festival": "Leeds Clay Day", "category": "Primary"`
+    + ", \"status\": \"{status}\", \"withdrawn_on\": \"{date}\""
+  input = example
+    .replace(`"places"`, `"today": "2027-01-09", "places"`)
+    .replace(`"Moon Cheese",`, "\"Moon Cheese\", \"entries\": [\{{entry}}],")
+  run_command("", input)
+}
+
+test "a withdrawal can be dated today but no later, and can't be of a rejected entry"
+    with scenarios {
+  status = each("submitted", "selected")
+  with_tool(() => {
+    expect run_with_withdrawal(status, "2027-01-09").stdout.contains("withdrawn on 2027-01-09\n")
+    expect run_with_withdrawal(status, "2027-01-10") == refused(
+      "Moon Cheese: the entry at Leeds Clay Day has withdrawn_on 2027-01-10, which is after today"
+    )
+    expect run_with_withdrawal("rejected", "2027-01-09")
+      == refused(`line 59: "films[1].entries[0]": a rejected entry can't have withdrawn_on`)
+  })
+}
+
 test "the report asks about a vague place" with scenarios {
   with_tool(() => {
     printed = run_edited(`"screening": "Leeds"`, `"screening": "Europe"`).stdout

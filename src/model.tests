@@ -387,7 +387,7 @@ fn with_valid_withdrawal(made: Made, today: Int) -> Made {
   if is_valid { made } else { Made { ..made, withdrawn_on: none } }
 }
 
-// A deadline or an entry without today is a mistake, as is a past showing or a withdrawal after it,
+// A deadline or an entry without today is refused, as is a past showing or a withdrawal after it,
 // or the withdrawal of a rejected entry. Other tests cover those, so here they're dropped.
 fn compare(fests: [Fest], movie: Movie, today: Today? = none) {
   now = today else return compare_valid(

@@ -13,6 +13,7 @@ pub type ProgressError =
   | unknown_category(film: Text, festival: Text, category: Text)
   | second_entry(film: Text, festival: Text)
   | not_yet_past(film: Text, showing: Text, date: Date)
+  | not_yet_withdrawn(film: Text, festival: Text, date: Date)
 
 ProgressError is Shown {
   fn text(self) -> Text {
@@ -25,6 +26,8 @@ ProgressError is Shown {
       :second_entry(film, festival) => "{film}: there's already an entry at {festival}"
       :not_yet_past(film, showing, date) =>
         "{film}: \"{showing}\" is a past showing, but {date} is after today"
+      :not_yet_withdrawn(film, festival, date) =>
+        "{film}: the entry at {festival} has withdrawn_on {date}, which is after today"
     }
   }
 }
@@ -59,14 +62,22 @@ pub fn check_record(film: Film, festivals: [Festival], today: Date?) fails Progr
     if film.entries[..at].any(earlier => earlier.festival == made.festival) {
       fail :second_entry(film.title, made.festival)
     }
+
+    if made.withdrawn_on is some(withdrawn_on) and withdrawn_on > date {
+      fail :not_yet_withdrawn(film.title, made.festival, withdrawn_on)
+    }
   }
 }
 
-// Its past showings are past, and its entries are in listed categories of different festivals.
+// Its past showings and withdrawals are past, and its entries are in listed categories of different
+// festivals.
 pub spec fn is_valid_record(film: Film, festivals: [Festival], today: Date?) -> Bool {
   date = today else return film.entries.is_empty()
   (every showing in film.past_showings { showing.date <= date })
     and (every made in film.entries { is_listed(made, festivals) })
+    and (every made in film.entries {
+      if made.withdrawn_on is some(day) { day <= date }
+    })
     and every j in 0..film.entries.size {
       every i in 0..j { film.entries[i].festival != film.entries[j].festival }
     }
