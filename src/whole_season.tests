@@ -6,7 +6,7 @@ import ./films { Film, Maker, RunningTime }
 import ./places { Place }
 import ./progress { ProgressError }
 import ./report
-import ./samples { day, entered, festival_in }
+import ./samples { day, entered, festival_in, withdrawn }
 import ./showings { Showing }
 
 fn london() -> Festival {
@@ -60,6 +60,15 @@ fn snail() -> Film {
     adult_jobs: [],
     past_showings: [],
   }
+}
+
+fn library_evening() -> Showing {
+  Showing { name: "Library evening", date: day("2027-04-10"), audience: :screening("Bristol") }
+}
+
+// It has no postings, and needs no premiere of its own.
+fn zagreb_in_cinemas() -> Festival {
+  Festival { ..zagreb(), audiences: [:screening("Zagreb")], premiere_in: [] }
 }
 
 fn report_as_of(today: Str?, festivals: [Festival], films: [Film]) -> Text {
@@ -363,5 +372,180 @@ test "a past showing after today is refused" {
     "The Snail Race",
     "Spring fair",
     _,
+  )
+}
+
+test "a festival that the film was withdrawn from spoils nothing" {
+  film = Film {
+    ..snail(),
+    planned_showings: [library_evening()],
+    entries: [
+      entered("London Young Reels", :submitted, "Under 12s"),
+      withdrawn(entered("Leeds Clay Day", :submitted, "Primary"), "2027-02-20"),
+    ],
+  }
+
+  expect report_as_of("2027-03-25", [london(), leeds()], [film]) == """
+    == The Snail Race (4:30) ==
+
+    Categories:
+      yes  London Young Reels / Under 12s
+
+    Clashes:
+      Library evening on 2027-04-10 would spoil
+        London Young Reels / Under 12s, which needs the UK premiere and ends on 2027-05-16
+
+    Keep:
+      2027-05-14  London Young Reels / Under 12s (submitted)
+
+    Planned showings:
+      Library evening should wait until after London Young Reels ends on 2027-05-16
+
+    """
+}
+
+test "an entry that's withdrawn today holds back no showing and no other festival" {
+  film = Film {
+    ..snail(),
+    planned_showings: [library_evening()],
+    entries: [withdrawn(entered("London Young Reels", :selected, "Under 12s"), "2027-02-10")],
+  }
+
+  expect report_as_of("2027-02-10", [london(), leeds()], [film]) == """
+    == The Snail Race (4:30) ==
+
+    Categories:
+      no   London Young Reels / Under 12s
+             it was withdrawn on 2027-02-10
+      yes  Leeds Clay Day / Primary
+
+    Enter:
+      2027-03-20  Leeds Clay Day / Primary (by 2027-02-15)
+
+    Planned showings:
+      Library evening can go ahead on 2027-04-10
+
+    """
+}
+
+test "another category is recommended in place of one that was withdrawn from" {
+  film = Film {
+    ..snail(),
+    entries: [
+      withdrawn(entered("Zagreb Junior", :submitted, "First Look"), "2027-03-28"),
+      entered("London Young Reels", :selected, "Under 12s"),
+    ],
+  }
+
+  expect report_as_of("2027-04-01", [london(), zagreb_in_cinemas()], [film]) == """
+    == The Snail Race (4:30) ==
+
+    Categories:
+      yes  London Young Reels / Under 12s
+      no   Zagreb Junior / First Look
+             it was withdrawn on 2027-03-28
+      yes  Zagreb Junior / Panorama
+
+    Keep:
+      2027-05-14  London Young Reels / Under 12s (selected)
+
+    Enter:
+      2027-09-08  Zagreb Junior / Panorama (by 2027-06-30)
+
+    """
+}
+
+test "a withdrawal comes after the other reasons, and affects only its own film" {
+  films = [
+    Film {
+      ..snail(),
+      title: "Moon Cheese",
+      running_time: RunningTime { seconds: 370 },
+      entries: [withdrawn(entered("London Young Reels", :submitted, "Under 12s"), "2027-03-10")],
+    },
+    Film {
+      ..snail(),
+      entries: [
+        entered("London Young Reels", :selected, "Under 12s"),
+        withdrawn(entered("Zagreb Junior", :submitted, "First Look"), "2027-05-15"),
+      ],
+    },
+  ]
+
+  expect report_as_of("2027-05-15", [london(), zagreb_in_cinemas()], films) == """
+    == Moon Cheese (6:10) ==
+
+    Categories:
+      no   London Young Reels / Under 12s
+             it's longer than 5:00
+             it was withdrawn on 2027-03-10
+      yes  Zagreb Junior / First Look
+      yes  Zagreb Junior / Panorama
+
+    Enter:
+      2027-09-08  Zagreb Junior / First Look (by 2027-06-30)
+
+    == The Snail Race (4:30) ==
+
+    Categories:
+      yes  London Young Reels / Under 12s
+      no   Zagreb Junior / First Look
+             London Young Reels has used up the World premiere
+             it was withdrawn on 2027-05-15
+      yes  Zagreb Junior / Panorama
+
+    Keep:
+      2027-05-14  London Young Reels / Under 12s (selected)
+
+    Enter:
+      2027-09-08  Zagreb Junior / Panorama (by 2027-06-30)
+
+    """
+}
+
+test "a withdrawal takes the place of closed entries, in its own category" {
+  film = Film {
+    ..snail(),
+    entries: [withdrawn(entered("Zagreb Junior", :selected, "Panorama"), "2027-07-05")],
+  }
+
+  expect report_as_of("2027-07-10", [zagreb_in_cinemas()], [film]) == """
+    == The Snail Race (4:30) ==
+
+    Categories:
+      no   Zagreb Junior / First Look
+             entries have closed
+      no   Zagreb Junior / Panorama
+             it was withdrawn on 2027-07-05
+
+    Enter:
+      nothing, since no category is open to this film
+
+    """
+}
+
+test "a withdrawal after today is refused" {
+  made = entered("London Young Reels", :submitted, "Under 12s")
+  film = Film { ..snail(), entries: [withdrawn(made, "2027-02-11")] }
+
+  expect report_as_of("2027-02-10", [london()], [film]) fails ProgressError.not_yet_withdrawn(
+    "The Snail Race",
+    "London Young Reels",
+    date,
+  ) and date == day("2027-02-11")
+}
+
+test "a withdrawn entry is still the film's one entry at its festival" {
+  film = Film {
+    ..snail(),
+    entries: [
+      withdrawn(entered("Zagreb Junior", :submitted, "First Look"), "2027-03-28"),
+      entered("Zagreb Junior", :submitted, "Panorama"),
+    ],
+  }
+
+  expect report_as_of("2027-04-01", [zagreb_in_cinemas()], [film]) fails ProgressError.second_entry(
+    "The Snail Race",
+    "Zagreb Junior",
   )
 }
