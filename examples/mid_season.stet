@@ -27,6 +27,7 @@ fn main() {
     [],
     [
       online_festival("Spring Reels", "2027-02-01", "2027-04-01"),
+      online_festival("Summer Reels", "2027-02-15", "2027-07-01"),
       online_festival("Autumn Reels", "2027-08-01", "2027-10-01"),
     ],
   )
@@ -39,11 +40,22 @@ fn main() {
     past_showings: [],
     entries: [
       Submission { festival: "Spring Reels", category: "New", status: :selected },
+      Submission {
+        festival: "Summer Reels",
+        category: "New",
+        status: :submitted,
+        withdrawn_on: date("2027-02-20"),
+      },
       Submission { festival: "Autumn Reels", category: "New", status: :submitted },
     ],
   }
 
-  actions = season.advise_on(film, date("2027-03-01")).actions
+  advice = season.advise_on(film, date("2027-03-01"))
+  for verdict in advice.verdicts {
+    if verdict.barrier is some(:withdrawn(day)) { print("On {day}, withdrew", verdict.entry) }
+  }
+
+  actions = advice.actions
   for withdrawal in actions.withdraw { print("Withdraw", withdrawal.entry) }
   for kept in actions.keep { print("Keep", kept.entry) }
   for entry in actions.enter { print("Enter", entry) }

@@ -23,6 +23,7 @@ END
 
 run_as_caller examples/mid_season.stet
 diff - out <<END
+On 2027-02-20, withdrew New at Summer Reels
 Withdraw New at Autumn Reels
 Keep New at Spring Reels
 Enter Open at Autumn Reels

@@ -76,3 +76,16 @@ assert lines_under("Withdraw") == [
 ]
 assert "Enter:" not in report and "Leave out:" not in report
 assert report.endswith(f"Posting should wait until after Festival {last} ends on {day(last)}\n")
+
+# It was withdrawn in good time from the first festival in each country, so the second ones are kept.
+for entry in film["entries"][:countries]:
+    entry["withdrawn_on"] = day(-1)
+report = advise()
+
+assert len(lines_under("Bring up to date")) == 1  # the posting
+assert report.count(f"it was withdrawn on {day(-1)}\n") == countries - today
+assert lines_under("Keep") == [
+    f"  {day(n)}  Festival {n} / Juniors (submitted)" for n in range(countries, 2 * countries)
+]
+assert len(lines_under("Withdraw")) == count - 2 * countries
+assert "Enter:" not in report and "has used up" not in report
