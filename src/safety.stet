@@ -7,7 +7,7 @@ import ./actions { by_priority }
 import ./festivals { Entry }
 import ./films { Film, Submission }
 import ./places { Atlas }
-import ./progress { is_standing, is_valid_record }
+import ./progress { barrier, is_standing, is_valid_record }
 import ./recommendation { recommend, rival_in }
 import ./season { Season }
 import ./showings { Audience }
@@ -202,6 +202,49 @@ pub proof fn no_entry_is_forgotten(season: Season, film: Film, today: Date) {
     every entry in season.entries() {
       if today <= entry.festival.last_day {
         advice.verdicts.map(verdict => verdict.entry).has(entry)
+      }
+    }
+  }
+}
+
+pub proof fn nothing_is_asked_of_a_withdrawn_entry(season: Season, film: Film, today: Date) {
+  claim if season.advise_on(film, today) returns advice {
+    every made in film.entries {
+      if made.withdrawn_on is not none {
+        (every kept in advice.actions.keep { not is_for(made, kept.entry) })
+          and (every withdrawal in advice.actions.withdraw { not is_for(made, withdrawal.entry) })
+          and (every entry in advice.actions.enter { not is_for(made, entry) })
+          and (every entry in advice.recommendation.entries { not is_for(made, entry) })
+          and every festival in advice.unconfirmed { festival.name != made.festival }
+      }
+    }
+  }
+
+  if season.advise_on(film, today) returns advice {
+    prove every withdrawal in advice.actions.withdraw { is_standing(film, withdrawal.entry) }
+    prove every entry in advice.recommendation.entries { barrier(film, entry, today) is none }
+  }
+}
+
+pub proof fn a_withdrawn_category_is_barred_with_its_date(season: Season, film: Film, today: Date) {
+  claim if season.advise_on(film, today) returns advice {
+    every made in film.entries {
+      every verdict in advice.verdicts {
+        if made.withdrawn_on is some(date) and is_for(made, verdict.entry) {
+          verdict.barrier == :withdrawn(date)
+        }
+      }
+    }
+  }
+}
+
+pub proof fn no_festival_shows_a_film_withdrawn_in_time(season: Season, film: Film, today: Date) {
+  claim if season.advise_on(film, today) returns advice {
+    every made in film.entries {
+      every festival in advice.shown_by {
+        if made.festival == festival.name and made.withdrawn_on is some(date) {
+          festival.first_day <= date
+        }
       }
     }
   }
