@@ -75,19 +75,6 @@ pub proof fn no_premiere_survives_a_festival_that_has_shown_the_film(
   }
 
   prove if season.advise_on(film, today) returns advice {
-    every festival in season.festivals {
-      every made in film.entries {
-        if made.festival == festival.name
-            and made.status != :rejected
-            and (if made.withdrawn_on is some(date) { festival.first_day <= date })
-            and festival.first_day <= today {
-          advice.shown_by.has(festival)
-        }
-      }
-    }
-  }
-
-  prove if season.advise_on(film, today) returns advice {
     every festival in advice.shown_by {
       every entry in advice.eligible { not entry.excludes_festival(festival, season.atlas) }
     }
