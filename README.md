@@ -50,9 +50,9 @@ can be left out.
 - A showing has a `name`, a `date` and an `audience`. An audience is `{"screening": "Bristol"}`,
   `"online"`, `{"online_in": ["UK"]}` or `"private"`.
 - An entry has a `festival`, a `category` and a `status`: `"submitted"`, `"selected"` or
-  `"rejected"`. A film can have one at each festival.
+  `"rejected"`, and `withdrawn_on`?, a date. A film can have one at each festival.
 - A deadline or an entry needs `today`. A deadline has to be before `first_day`, and a past showing
-  can't be after `today`.
+  or a withdrawal can't be after `today`. A rejected entry can't be withdrawn.
 - Dates are written `"2027-05-14"`, and running times `"4:30"` or `"1:04:30"`.
 - A place, a job, or an entry's festival or category has to be spelled exactly as in its list.
 
@@ -61,9 +61,14 @@ Set `today` each time, since no clock is read. Without it, no festival is ever c
 
 - A festival has *begun* from its first day on. It's *closed* after its deadline, or once begun.
   It's *over* after its last day, and is then no longer listed.
-- Submitted and selected entries are *standing*. A begun festival is taken to have shown any film
-  with a standing entry there, which uses up premieres at every other festival. So **keep it in the
-  file, with its entries, even when it's over.**
+- Submitted and selected entries are *standing*, until they're withdrawn. A festival is taken to
+  have shown any film whose entry was standing as it began, which uses up premieres at every other
+  festival. So **keep it in the file, with its entries, even when it's over.**
+- **When you withdraw an entry, give the date as `withdrawn_on`, and don't delete it.** Leave its
+  `status` as it was. Its category is then a "no", and the festival's others are judged as if you
+  had no entry there. To enter one of those, replace the entry.
+- If you withdraw before the festival's first day, it uses up no premieres. From that day on, the
+  film counts as shown there anyway.
 - A festival that rejected the film is a "no". So is a closed one, except in the category of a
   standing entry.
 - Selected entries are chosen first, then submitted ones, then new ones.
@@ -73,7 +78,7 @@ Set `today` each time, since no clock is read. Without it, no festival is ever c
 | Section | What it lists |
 |-|-|
 | `Bring up to date` | Begun festivals where the entry is still only submitted, and planned showings whose day has gone by |
-| `Withdraw` | Standing entries that the film isn't eligible for, or that clash with one that's kept. Once you've withdrawn one, take it out of `entries`, and add a past showing if the festival had already shown the film |
+| `Withdraw` | Standing entries that the film isn't eligible for, or that clash with one that's kept. Once you've withdrawn one, give it a `withdrawn_on` |
 | `Keep` | The other standing entries, until their festivals are over. Showings wait for these too |
 | `Enter` | New entries, with their deadlines |
 
@@ -89,8 +94,11 @@ types, and examples/mid_season.stet is a whole program. The library reads no fil
 
 - `advice.actions` says what to withdraw, keep, enter and leave out. `advice.recommendation.entries`
   has the kept entries and the new ones together.
-- Ask `verdict.is_eligible()`. A closed festival or a rejection is the verdict's `barrier`, and
-  isn't among its `refusals`.
+- Ask `verdict.is_eligible()`. A closed festival, a rejection or a withdrawal is the verdict's
+  `barrier`, and isn't among its `refusals`.
+- A `Submission` with a `withdrawn_on` gets the barrier `:withdrawn(date)`, or fails with
+  `:not_yet_withdrawn` if that's after today. An older program that matches on every `Barrier` or
+  every `ProgressError` has to add that case.
 - `advise(film)` is the same with no date, as in examples/what_if.stet. It fails only for a wrong
   name, and panics if it's given a deadline or an entry.
 
@@ -100,8 +108,8 @@ Proved, about the library's `Atlas`, `Season` and `Advice`:
   listed, or repeats the name of a job, a festival or one festival's category. A list of places is
   refused if a region in it isn't listed, or if regions contain each other in a circle.
 - **Dates and entries.** The only other things that `advise_on` refuses, and it always does, are a
-  deadline or an entry without today's date, a past showing after it, an entry in a category that
-  isn't listed, and a second entry at one festival.
+  deadline or an entry without today's date, a past showing or a withdrawal after it, an entry in a
+  category that isn't listed, and a second entry at one festival.
 - **Places.** An atlas has the listed places, the world and no others. A place is in itself, the
   world and whatever contains a region that it's listed within, and in nothing else. A screening
   counts in just those regions, an unrestricted posting everywhere, a restricted one in each area
@@ -111,7 +119,8 @@ Proved, about the library's `Atlas`, `Season` and `Advice`:
   jobs, premieres, and ages on that festival's reference date. Every broken rule is given, and each
   reason is true, with the right names, ages and limits. A past showing, or a festival that has
   shown the film, is blamed for one of the premieres that it used up. A category is barred only if
-  its festival has closed or rejected the film, and never if it has a standing entry.
+  its festival has closed or rejected the film, or you've withdrawn from it, and never if it has a
+  standing entry.
 - **Clashes.** Each planned showing, and each festival that the film could enter, is listed with
   exactly the eligible entries that it would spoil, and no other festival is. The area that's named
   is one whose premiere the entry needs, and in which that showing counts.
@@ -122,10 +131,14 @@ Proved, about the library's `Atlas`, `Season` and `Advice`:
   festival. Unless another category of its festival was taken, it's listed as left out or to
   withdraw, with a recommended entry and a true account of which would spoil the other.
 - **Entries that you've made.** Until its festival is over, a standing entry is listed to keep or to
-  withdraw. It's withdrawn only if the film breaks one of its rules, or for another standing entry
-  that's kept. A new entry is never at a festival that has closed or rejected the film.
+  withdraw. You're told to withdraw only if the film breaks one of its rules, or for another
+  standing entry that's kept. A new entry is never at a festival that has closed or rejected the
+  film.
+- **Entries that you've withdrawn.** One is never listed to keep, withdraw, enter or bring up to
+  date, and no showing waits for it. Its category is barred, with the date that you gave. If that's
+  before the festival's first day, the festival isn't taken to have shown the film.
 - **A festival that has shown the film** leaves it eligible for no other festival's category that
-  needs a premiere where it was shown.
+  needs a premiere where it was shown, even if the entry was withdrawn once it had begun.
 - **Waiting.** A planned showing that waits as advised spoils no recommended entry, and would spoil
   one on each day that it's told to wait. The entry that it waits for is a recommended one.
 - **Vague places.** A more exact place is asked for exactly when a screening's place is partly, and
@@ -143,8 +156,9 @@ Where the proofs stop:
 
 Checked at run time, whenever such a value is read or made: that a festival doesn't end before it
 starts, that its deadline is before it starts, that no minimum is above its maximum or age limit
-below 0, and that there's at least one maker, audience, category and region for a restricted
-posting. A file that breaks one of those is refused, and a program that builds such a value panics.
+below 0, that a rejected entry isn't withdrawn, and that there's at least one maker, audience,
+category and region for a restricted posting. A file that breaks one of those is refused, and a
+program that builds such a value panics.
 
 Only tested:
 - Reading the file, including that a misspelled field or a missing required one is refused. An
@@ -152,9 +166,10 @@ Only tested:
 - That a good list of places is accepted and one with a repeated name isn't, and which name an
   error blames.
 - That a festival drops out on the day after its last, and hasn't shown the film unless it has begun
-  and has a standing entry. That it's blamed only once, and the order of the reasons.
+  and has an entry that it didn't reject. That it's blamed only once, and the order of the reasons.
+- That a file with no withdrawal gets the same report as before there were any.
 - That each category of a closed or rejecting festival is marked "no", and not merely not entered.
-- What there is to bring up to date, and which planned showings are moved to today.
+- What else there is to bring up to date, and which planned showings are moved to today.
 - The command and its report: the wording, the order of the lines, and that they match the advice.
 - That another project can add the library, that a program from before `advise_on` still works, and
   that a long list of places doesn't slow the advice.
