@@ -77,7 +77,7 @@ assert lines_under("Withdraw") == [
 assert "Enter:" not in report and "Leave out:" not in report
 assert report.endswith(f"Posting should wait until after Festival {last} ends on {day(last)}\n")
 
-# It was withdrawn in good time from the first festival in each country, so the second ones are kept.
+# It was withdrawn in good time from each country's first festival, so the second ones are kept.
 for entry in film["entries"][:countries]:
     entry["withdrawn_on"] = day(-1)
 report = advise()
