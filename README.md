@@ -107,50 +107,57 @@ Proved, about the library's `Atlas`, `Season` and `Advice`:
 - **Names.** A season or a film is refused exactly when it mentions a place or a job that isn't
   listed, or repeats the name of a job, a festival or one festival's category. A list of places is
   refused if a region in it isn't listed, or if regions contain each other in a circle.
-- **Dates and entries.** The only other things that `advise_on` refuses, and it always does, are a
-  deadline or an entry without today's date, a past showing or a withdrawal after it, an entry in a
-  category that isn't listed, and a second entry at one festival.
+- **Dates and entries.** `advise_on` also refuses these, and nothing else: a deadline or an entry
+  without `today`, a past showing or a withdrawal after `today`, an entry in a category that isn't
+  listed, and a second entry at one festival.
 - **Places.** An atlas has the listed places, the world and no others. A place is in itself, the
   world and whatever contains a region that it's listed within, and in nothing else. A screening
   counts in just those regions, an unrestricted posting everywhere, a restricted one in each area
   that shares a listed place with its regions, and a private showing nowhere.
-- **Verdicts.** Each festival's own categories get a verdict, in the file's order, unless it's over.
-  It's "eligible" exactly when nothing bars it and the film meets the rules on running time, adults'
-  jobs, premieres, and ages on that festival's reference date. Every broken rule is given, and each
-  reason is true, with the right names, ages and limits. A past showing, or a festival that has
-  shown the film, is blamed for one of the premieres that it used up. A category is barred only if
-  its festival has closed or rejected the film, or you've withdrawn from it, and never if it has a
-  standing entry.
+- **Verdicts.** Every category gets a verdict, in the file's order, unless its festival is over.
+  It's "yes" exactly when the category isn't barred, and the film meets its rules on running time,
+  adults' jobs, premieres, and ages on that festival's reference date. A category is *barred* only
+  if its festival has closed or rejected the film, or you've withdrawn from it. It's never barred
+  while you have a standing entry in it.
+- **Reasons.** Every broken rule is given, and each reason is true, with the right names, ages and
+  limits. A past showing, or a festival that has shown the film, is blamed for one of the premieres
+  that it used up.
 - **Clashes.** Each planned showing, and each festival that the film could enter, is listed with
   exactly the eligible entries that it would spoil, and no other festival is. The area that's named
   is one whose premiere the entry needs, and in which that showing counts.
-- **Entries.** The recommended entries are just those to keep and to enter. They're eligible, are at
-  different festivals, and never disqualify each other. There's at least one if any category is
-  open. An eligible entry is passed over only for a recommended one that comes before it (selected,
-  submitted, then the rest, each in the file's order), and clashes with it or is at the same
-  festival. Unless another category of its festival was taken, it's listed as left out or to
-  withdraw, with a recommended entry and a true account of which would spoil the other.
+- **Recommended entries** are those to keep and those to enter. They're eligible, are at different
+  festivals, and never disqualify each other. There's at least one if any category is a "yes".
+- **Entries that are passed over.** An eligible entry gives way only to a recommended one that's
+  ahead of it in the order of choosing, and that clashes with it or is at the same festival. Unless
+  another category there was taken, it's listed to leave out or to withdraw. The advice names a
+  recommended entry that it clashes with, and says rightly which would spoil the other.
+- **The order of choosing** is selected, submitted, then new, each in the file's order. Telling
+  whether your standing entry is selected or submitted is only tested.
 - **Entries that you've made.** Until its festival is over, a standing entry is listed to keep or to
   withdraw. You're told to withdraw only if the film breaks one of its rules, or for another
   standing entry that's kept. A new entry is never at a festival that has closed or rejected the
   film.
-- **Entries that you've withdrawn.** One is never listed to keep, withdraw, enter or bring up to
-  date, and no showing waits for it. Its category is barred, with the date that you gave. If that's
-  before the festival's first day, the festival isn't taken to have shown the film.
-- **A festival that has shown the film** leaves it eligible for no other festival's category that
-  needs a premiere where it was shown, even if the entry was withdrawn once it had begun.
+- **Entries that you've withdrawn.** While one is in the file, it's never listed to keep, withdraw,
+  enter or bring up to date, and no showing waits for it. Its category is barred, with the date that
+  you gave. If that's before the festival's first day, the festival isn't taken to have shown the
+  film.
+- **A festival that has shown the film** uses up the premieres of the areas where it was shown, for
+  every other festival. That holds even if you withdrew the entry on or after the first day.
 - **Waiting.** A planned showing that waits as advised spoils no recommended entry, and would spoil
   one on each day that it's told to wait. The entry that it waits for is a recommended one.
 - **Vague places.** A more exact place is asked for exactly when a screening's place is partly, and
   not wholly, in an area whose premiere an eligible entry needs. That covers past showings, planned
   ones, and the festivals that have shown the film or that it could enter.
 - **Following the advice loses no premiere** to a past showing, a planned one or another
-  recommended festival. src/safety.stet says that apart from the rules above.
+  recommended festival. src/safety.stet states this separately, as a check on the rules above.
 
 Where the proofs stop:
 - They're about calls that return. That the program doesn't crash or hang is only tested.
 - They know only what's in the file. A vague screening is taken to be outside the area that you're
-  asked about, and two regions overlap only if a place is listed in both.
+  asked about, and two regions overlap only if a place is listed in both. Once you replace or delete
+  a withdrawn entry, you can be told to enter that category again.
+- They don't rule out a wrong "no" from counting too many festivals as having shown the film. It's
+  only tested that a festival isn't counted if it hasn't begun, wasn't entered or rejected the film.
 - They cover the advice from `Season.advise_on` and `advise`. The modules beneath it take names on
   trust.
 
@@ -165,8 +172,8 @@ Only tested:
   optional one that you forget, such as `premiere_in` or `within`, goes unnoticed.
 - That a good list of places is accepted and one with a repeated name isn't, and which name an
   error blames.
-- That a festival drops out on the day after its last, and hasn't shown the film unless it has begun
-  and has an entry that it didn't reject. That it's blamed only once, and the order of the reasons.
+- That a festival is no longer listed from the day after its last.
+- The order of the reasons, and that a festival is blamed only once for a category.
 - That a file with no withdrawal gets the same report as before there were any.
 - That each category of a closed or rejecting festival is marked "no", and not merely not entered.
 - What else there is to bring up to date, and which planned showings are moved to today.
@@ -177,4 +184,5 @@ Only tested:
 The advice is also compared with a slow model on generated seasons.
 
 The recommendation follows your order, and needn't be the largest possible set. A film takes under
-a second against 2,000 festivals in 2,000 towns, even with an entry at each.
+a second against 2,000 festivals in 2,000 towns, even with an entry at each. If they all want the
+same premiere, listing the clashes takes up to about 2 seconds and over 1 GB of memory.
