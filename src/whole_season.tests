@@ -549,3 +549,58 @@ test "a withdrawn entry is still the film's one entry at its festival" {
     "Zagreb Junior",
   )
 }
+
+test "a festival that was withdrawn from too late is still said to have shown the film" {
+  film = Film {
+    ..snail(),
+    entries: [
+      entered("London Young Reels", :selected, "Under 12s"),
+      withdrawn(entered("Leeds Clay Day", :submitted, "Primary"), "2027-03-25"),
+    ],
+  }
+
+  expect report_as_of("2027-04-01", [london(), leeds()], [film]) == """
+    == The Snail Race (4:30) ==
+
+    Bring up to date:
+      Leeds Clay Day has begun, and is taken to have shown the film
+
+    Categories:
+      no   London Young Reels / Under 12s
+             Leeds Clay Day has used up the UK premiere
+
+    Withdraw:
+      London Young Reels / Under 12s, which the film isn't eligible for
+
+    Enter:
+      nothing, since no category is open to this film
+
+    """
+}
+
+test "a selected entry that's withdrawn on the first day was shown, and needs no confirming" {
+  film = Film {
+    ..snail(),
+    entries: [
+      entered("London Young Reels", :selected, "Under 12s"),
+      withdrawn(entered("Leeds Clay Day", :selected, "Primary"), "2027-03-20"),
+    ],
+  }
+
+  expect report_as_of("2027-03-20", [london(), leeds()], [film]) == """
+    == The Snail Race (4:30) ==
+
+    Categories:
+      no   London Young Reels / Under 12s
+             Leeds Clay Day has used up the UK premiere
+      no   Leeds Clay Day / Primary
+             it was withdrawn on 2027-03-20
+
+    Withdraw:
+      London Young Reels / Under 12s, which the film isn't eligible for
+
+    Enter:
+      nothing, since no category is open to this film
+
+    """
+}
