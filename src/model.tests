@@ -415,7 +415,6 @@ fn compare_valid(fests: [Fest], movie: Movie, today: Int?) {
     == List
       .filled_by(fests.size, at => at)
       .filter(at => fests[at].has_screened(today) and fests[at].made?.status == :submitted)
-      .filter(at => fests[at].made?.withdrawn_on is none)
       .map(at => "{at}")
   expect advice.overdue
     == showings("plan", movie.plans).filter(plan => today is some(now) and plan.date < date(now))

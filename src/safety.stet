@@ -4,7 +4,7 @@
 
 import time { Date }
 import ./actions { by_priority }
-import ./festivals { Entry }
+import ./festivals { Entry, Festival }
 import ./films { Film, Submission }
 import ./places { Atlas }
 import ./progress { barrier, is_standing, is_valid_record }
@@ -60,10 +60,7 @@ pub proof fn no_premiere_survives_a_festival_that_has_shown_the_film(
   claim if season.advise_on(film, today) returns advice {
     every festival in season.festivals {
       every made in film.entries {
-        if made.festival == festival.name
-            and made.status != :rejected
-            and (if made.withdrawn_on is some(date) { festival.first_day <= date })
-            and festival.first_day <= today {
+        if was_live_as_it_began(made, festival) and festival.first_day <= today {
           every entry in advice.eligible {
             every audience in festival.audiences {
               entry.festival.name == festival.name or keeps_premiere(entry, audience, season.atlas)
@@ -77,6 +74,18 @@ pub proof fn no_premiere_survives_a_festival_that_has_shown_the_film(
   prove if season.advise_on(film, today) returns advice {
     every festival in advice.shown_by {
       every entry in advice.eligible { not entry.excludes_festival(festival, season.atlas) }
+    }
+  }
+}
+
+// Taking a film to have been shown costs it premieres, so that's never a silent guess.
+pub proof fn no_showing_is_guessed_without_a_warning(season: Season, film: Film, today: Date) {
+  claim if season.advise_on(film, today) returns advice {
+    every festival: Festival {
+      advice.unconfirmed.has(festival)
+        == (advice.shown_by.has(festival) and every made in film.entries {
+          if was_live_as_it_began(made, festival) { made.status != :selected }
+        })
     }
   }
 }
@@ -302,6 +311,12 @@ proof fn standing_entries_come_first(film: Film, eligible: [Entry], atlas: Atlas
 // The teacher made this entry, and it hasn't been rejected or withdrawn.
 spec fn is_live(made: Submission, entry: Entry) -> Bool {
   is_for(made, entry) and made.status != :rejected and made.withdrawn_on is none
+}
+
+spec fn was_live_as_it_began(made: Submission, festival: Festival) -> Bool {
+  made.festival == festival.name
+    and made.status != :rejected
+    and (if made.withdrawn_on is some(date) { festival.first_day <= date })
 }
 
 spec fn is_for(made: Submission, entry: Entry) -> Bool {
