@@ -1,14 +1,5 @@
 # Notes
 
-## Open questions
-The spec doesn't settle these. Each says what the program does until the owner decides.
-
-- **Does withdrawing from a festival that has begun give back the premieres?** It doesn't. The
-  ticket has other festivals judge the film as if it had never been entered, but by then it counts
-  as shown, and rule 9 comes first. So an entry that's withdrawn on or after the festival's first
-  day still uses up premieres, even if it was only submitted. If the film wasn't in fact shown, the
-  way to say so is a `withdrawn_on` before the first day.
-
 ## Rules that must always hold
 1. A public screening counts in every region that contains its location, an unrestricted online
    posting counts everywhere, and a private showing counts nowhere.
@@ -26,6 +17,8 @@ The spec doesn't settle these. Each says what the program does until the owner d
 8. A standing entry is never given up for one that I haven't made, and I'm never told to enter a
    festival that has closed or rejected the film.
 9. A festival that has shown a film uses up its premieres elsewhere, as any public showing does.
+   Withdrawing once it has begun gives none back. Unless it selected the film, I'm told that it's
+   only taken to have shown it.
 10. I'm never told to keep, withdraw or enter a category that I've withdrawn from.
 11. A file with no withdrawal gets the same report as before withdrawals could be recorded.
 

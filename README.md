@@ -69,6 +69,9 @@ Set `today` each time, since no clock is read. Without it, no festival is ever c
   had no entry there. To enter one of those, replace the entry.
 - If you withdraw before the festival's first day, it uses up no premieres. From that day on, the
   film counts as shown there anyway.
+- Each festival that's taken to have shown the film is listed under `Bring up to date`, unless an
+  entry that was standing as it began is selected. **To clear that line, mark the entry selected**
+  or, if the film was never shown, rejected with no `withdrawn_on`.
 - A festival that rejected the film is a "no". So is a closed one, except in the category of a
   standing entry.
 - Selected entries are chosen first, then submitted ones, then new ones.
@@ -77,7 +80,7 @@ Set `today` each time, since no clock is read. Without it, no festival is ever c
 
 | Section | What it lists |
 |-|-|
-| `Bring up to date` | Begun festivals where the entry is still only submitted, and planned showings whose day has gone by |
+| `Bring up to date` | Festivals that are taken to have shown the film but haven't selected it, and planned showings whose day has gone by |
 | `Withdraw` | Standing entries that the film isn't eligible for, or that clash with one that's kept. Once you've withdrawn one, give it a `withdrawn_on` |
 | `Keep` | The other standing entries, until their festivals are over. Showings wait for these too |
 | `Enter` | New entries, with their deadlines |
@@ -137,12 +140,12 @@ Proved, about the library's `Atlas`, `Season` and `Advice`:
   withdraw. You're told to withdraw only if the film breaks one of its rules, or for another
   standing entry that's kept. A new entry is never at a festival that has closed or rejected the
   film.
-- **Entries that you've withdrawn.** While one is in the file, it's never listed to keep, withdraw,
-  enter or bring up to date, and no showing waits for it. Its category is barred, with the date that
-  you gave. If that's before the festival's first day, the festival isn't taken to have shown the
-  film.
+- **Entries that you've withdrawn.** While one is in the file, it's never listed to keep, withdraw
+  or enter, and no showing waits for it. Its category is barred, with the date that you gave. If
+  that's before the festival's first day, the festival isn't taken to have shown the film.
 - **A festival that has shown the film** uses up the premieres of the areas where it was shown, for
-  every other festival. That holds even if you withdrew the entry on or after the first day.
+  every other festival. That holds even if you withdrew the entry on or after the first day. It's
+  listed to bring up to date exactly when no entry that was standing as it began is selected.
 - **Waiting.** A planned showing that waits as advised spoils no recommended entry, and would spoil
   one on each day that it's told to wait. The entry that it waits for is a recommended one.
 - **Vague places.** A more exact place is asked for exactly when a screening's place is partly, and
@@ -176,7 +179,8 @@ Only tested:
 - The order of the reasons, and that a festival is blamed only once for a category.
 - That a file with no withdrawal gets the same report as before there were any.
 - That each category of a closed or rejecting festival is marked "no", and not merely not entered.
-- What else there is to bring up to date, and which planned showings are moved to today.
+- That a festival is listed only once to bring up to date, and which planned showings are listed
+  there and moved to today.
 - The command and its report: the wording, the order of the lines, and that they match the advice.
 - That another project can add the library, that a program from before `advise_on` still works, and
   that a long list of places doesn't slow the advice.

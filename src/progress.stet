@@ -137,29 +137,32 @@ pub fn is_standing(film: Film, entry: Entry) -> Bool { standing_status(film, ent
 // A festival is taken to have shown any film whose entry was standing as it began. A later
 // withdrawal can't undo a public showing.
 pub fn has_shown(festival: Festival, film: Film, today: Date?) -> Bool {
-  has_begun(festival, today) and film.entries.any(made => {
-    made.festival == festival.name
-      and made.status is not :rejected
-      and not (made.withdrawn_on is some(date) and date < festival.first_day)
-  })
+  has_begun(festival, today) and film.entries.any(made => stood_on_first_day(made, festival))
 }
 
-// The festival has begun, and the teacher hasn't said whether it selected the film.
+// The festival is taken to have shown the film, though the teacher hasn't said that it selected it.
 pub fn is_unconfirmed(festival: Festival, film: Film, today: Date?) -> Bool {
-  has_begun(festival, today) and has_status_at(festival, film, :submitted)
+  has_shown(festival, film, today)
+    and not film.entries.any(
+      made => stood_on_first_day(made, festival) and made.status is :selected
+    )
 }
 
-fn has_status_at(festival: Festival, film: Film, status: Status) -> Bool {
-  film.entries.any(made => {
-    made.festival == festival.name and made.status == status and made.withdrawn_on is none
-  })
+fn stood_on_first_day(made: Submission, festival: Festival) -> Bool {
+  made.festival == festival.name
+    and made.status is not :rejected
+    and not (made.withdrawn_on is some(date) and date < festival.first_day)
+}
+
+fn has_rejected(festival: Festival, film: Film) -> Bool {
+  film.entries.any(made => made.festival == festival.name and made.status is :rejected)
 }
 
 // Why a category can't be entered, whether or not the film meets its rules.
 pub type Barrier = turned_down | entries_closed | withdrawn(date: Date)
 
 pub fn barrier(film: Film, entry: Entry, today: Date?) -> Barrier? {
-  if has_status_at(entry.festival, film, :rejected) { return :turned_down }
+  if has_rejected(entry.festival, film) { return :turned_down }
   if withdrawal_date(film, entry) is some(date) { return :withdrawn(date) }
   if is_closed(entry.festival, today) and not is_standing(film, entry) { return :entries_closed }
   none

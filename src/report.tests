@@ -370,5 +370,11 @@ test "a withdrawal saves the premieres only if it comes before the festival's fi
   report = report_as_of(date, festivals, Film { ..early, entries: [withdrawn(made, date)] })
   expect report.contains("no   London / Open\n         Bristol has used up the UK premiere\n")
   expect lines_under("Enter", report) == ["nothing, since no category is open to this film"]
-  expect lines_under("Bring up to date", report) == [] and lines_under("Withdraw", report) == []
+  expect lines_under("Withdraw", report) == []
+  expect lines_under("Bring up to date", report)
+    == if made.status is :selected {
+      []
+    } else {
+      ["Bristol has begun, and is taken to have shown the film"]
+    }
 }

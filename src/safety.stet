@@ -210,8 +210,7 @@ pub proof fn nothing_is_asked_of_a_withdrawn_entry(season: Season, film: Film, t
         (every kept in advice.actions.keep { not is_for(made, kept.entry) })
           and (every withdrawal in advice.actions.withdraw { not is_for(made, withdrawal.entry) })
           and (every entry in advice.actions.enter { not is_for(made, entry) })
-          and (every entry in advice.recommendation.entries { not is_for(made, entry) })
-          and every festival in advice.unconfirmed { festival.name != made.festival }
+          and every entry in advice.recommendation.entries { not is_for(made, entry) }
       }
     }
   }

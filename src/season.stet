@@ -95,7 +95,7 @@ pub data Advice {
   doubts: List<Doubt>,  // screenings that need a more exact place
   actions: Actions = Actions {},  // what to withdraw, keep and enter, so as to follow it
   shown_by: List<Festival> = [],  // the festivals that are taken to have shown the film
-  unconfirmed: List<Festival> = [],  // those of them where its entry is only submitted
+  unconfirmed: List<Festival> = [],  // those of them that aren't known to have selected it
   overdue: List<Showing> = [],  // planned showings whose day has gone by, with their old dates
 }
 
