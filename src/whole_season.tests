@@ -604,3 +604,58 @@ test "a selected entry that's withdrawn on the first day was shown, and needs no
 
     """
 }
+
+// The film is too long for it.
+fn leeds_for_shorter_films() -> Festival {
+  Festival {
+    ..leeds(),
+    categories: [Category { name: "Primary", max_time: RunningTime { seconds: 240 } }],
+  }
+}
+
+test "a standing entry that the film isn't eligible for still clashes" {
+  film = Film {
+    ..snail(),
+    entries: [
+      entered("London Young Reels", :selected, "Under 12s"),
+      entered("Leeds Clay Day", :selected, "Primary"),
+    ],
+  }
+
+  expect report_as_of("2027-03-01", [london(), leeds_for_shorter_films()], [film]) == """
+    == The Snail Race (4:30) ==
+
+    Categories:
+      yes  London Young Reels / Under 12s
+      no   Leeds Clay Day / Primary
+             it's longer than 4:00
+
+    Clashes:
+      Leeds Clay Day on 2027-03-20 would spoil
+        London Young Reels / Under 12s, which needs the UK premiere and ends on 2027-05-16
+
+    Withdraw:
+      Leeds Clay Day / Primary, which the film isn't eligible for
+
+    Keep:
+      2027-05-14  London Young Reels / Under 12s (selected)
+
+    """
+}
+
+test "a standing entry that the film isn't eligible for is still asked about, in the file's order" {
+  festivals = [leeds_for_shorter_films(), berlin(), london()].map(festival => Festival {
+    ..festival,
+    audiences: [:screening("Europe")],
+  })
+
+  film = Film { ..snail(), entries: [entered("Leeds Clay Day", :submitted, "Primary")] }
+
+  expect report_as_of("2027-03-01", festivals, [film]).lines()[2..7] == [
+    "Give a more exact place:",
+    "  Leeds Clay Day is somewhere in Europe, and is taken to be outside UK",
+    "  Berlin Shorts is somewhere in Europe, and is taken to be outside UK",
+    "  London Young Reels is somewhere in Europe, and is taken to be outside UK",
+    "",
+  ]
+}
