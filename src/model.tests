@@ -225,9 +225,10 @@ fn preferred(choices: [Choice]) -> (List<Choice>, List<(Choice, Text)>) {
   (chosen, passed_over)
 }
 
-fn festival_clashes(eligible: [Choice]) -> List<Text> {
+// `in_play` has the choices that are eligible or standing.
+fn festival_clashes(in_play: [Choice], eligible: [Choice]) -> List<Text> {
   var clashes = List<Text>()
-  for cause in eligible {
+  for cause in in_play {
     for choice in eligible {
       if choice.is_spoiled_by(cause) {
         clashes.push_unique("{cause.number} spoils {choice.label()}")
@@ -238,12 +239,18 @@ fn festival_clashes(eligible: [Choice]) -> List<Text> {
   clashes
 }
 
-fn vague_places(movie: Movie, fests: [Fest], today: Int?, eligible: [Choice]) -> Set<Text> {
+fn vague_places(
+  movie: Movie,
+  fests: [Fest],
+  today: Int?,
+  in_play: [Choice],
+  eligible: [Choice],
+) -> Set<Text> {
   var reaches = List<(Text, Reach)>(), found = Set<Text>()
   for number, event in movie.past { reaches.push(("past {number}", event.reach)) }
   for number, event in movie.plans { reaches.push(("plan {number}", event.reach)) }
   for number, fest in fests {
-    if fest.has_screened(today) or eligible.any(choice => choice.number == number) {
+    if fest.has_screened(today) or in_play.any(choice => choice.number == number) {
       for reach in fest.reaches { reaches.push(("{number}", reach)) }
     }
   }
@@ -425,12 +432,14 @@ fn compare_valid(fests: [Fest], movie: Movie, today: Int?) {
 
   eligible = choices.filter(choice => choice.reasons_against(movie, fests, today).is_empty())
   expect advice.eligible.map(label) == eligible.map(choice => choice.label())
-  expect festival_clashes(eligible) == advice.festival_risks.flat_map(risk => {
+
+  in_play = choices.filter(choice => eligible.has(choice) or choice.stands())
+  expect festival_clashes(in_play, eligible) == advice.festival_risks.flat_map(risk => {
     risk.losses.map(loss => "{risk.festival.name} spoils {label(loss.entry)}")
   })
 
   expect Set.of(advice.doubts.map(doubt => "{doubt.showing} in {doubt.place} or {doubt.area}"))
-    == vague_places(movie, fests, today, eligible)
+    == vague_places(movie, fests, today, in_play, eligible)
 
   (chosen, passed_over) = preferred(eligible)
   expect advice.recommendation.entries.map(label) == chosen.map(choice => choice.label())

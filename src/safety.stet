@@ -4,6 +4,7 @@
 
 import time { Date }
 import ./actions { by_priority }
+import ./doubts { Doubt }
 import ./festivals { Entry, Festival }
 import ./films { Film, Submission }
 import ./places { Atlas }
@@ -86,6 +87,52 @@ pub proof fn no_showing_is_guessed_without_a_warning(season: Season, film: Film,
         == (advice.shown_by.has(festival) and every made in film.entries {
           if was_live_as_it_began(made, festival) { made.status != :selected }
         })
+    }
+  }
+}
+
+pub proof fn no_festival_spoils_a_category_without_a_warning(
+  season: Season,
+  film: Film,
+  today: Date?,
+) {
+  claim if season.advise_on(film, today) returns advice {
+    every festival in season.festivals {
+      every entry in advice.eligible {
+        if is_entered_or_open(festival, film, advice.eligible)
+            and festival.name != entry.festival.name
+            and festival.first_day <= entry.festival.last_day
+            and any audience in festival.audiences {
+              not keeps_premiere(entry, audience, season.atlas)
+            } {
+          any risk in advice.festival_risks {
+            risk.festival == festival and any loss in risk.losses { loss.entry == entry }
+          }
+        }
+      }
+    }
+  }
+}
+
+// Nor might it spoil one unnoticed, by screening somewhere that's partly in a premiere area.
+pub proof fn no_festival_is_vague_without_a_warning(
+  season: Season,
+  film: Film,
+  today: Date?,
+  doubt: Doubt,
+) {
+  claim if season.advise_on(film, today) returns advice {
+    every festival in season.festivals {
+      every entry in advice.eligible {
+        if is_entered_or_open(festival, film, advice.eligible)
+            and festival.name == doubt.showing
+            and festival.audiences.has(:screening(doubt.place))
+            and (entry.festival.premiere_in.has(doubt.area)
+              or entry.category.premiere_in.has(doubt.area))
+            and season.atlas.overlap(doubt.area, doubt.place) {
+          season.atlas.contains(doubt.area, doubt.place) or advice.doubts.has(doubt)
+        }
+      }
     }
   }
 }
@@ -310,6 +357,13 @@ proof fn standing_entries_come_first(film: Film, eligible: [Entry], atlas: Atlas
 // The teacher made this entry, and it hasn't been rejected or withdrawn.
 spec fn is_live(made: Submission, entry: Entry) -> Bool {
   is_for(made, entry) and made.status != :rejected and made.withdrawn_on is none
+}
+
+// A festival may excuse a film from its rules, so an entry counts even if it isn't eligible.
+spec fn is_entered_or_open(festival: Festival, film: Film, eligible: [Entry]) -> Bool {
+  (any entry in eligible { entry.festival == festival }) or any made in film.entries {
+    made.festival == festival.name and made.status != :rejected and made.withdrawn_on is none
+  }
 }
 
 spec fn was_live_as_it_began(made: Submission, festival: Festival) -> Bool {
