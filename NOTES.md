@@ -8,7 +8,8 @@
    time, ages, adults' jobs and premiere conditions), the festival hasn't rejected it, I haven't
    withdrawn from that category, and entries are open or it has a standing entry there. A festival
    that's over isn't listed.
-4. I'm warned of every planned showing or festival that would spoil a category the film could enter.
+4. I'm warned of every planned showing that would spoil an eligible category, and of every festival
+   that would, if I've a standing entry there or could enter it.
 5. The entries to keep and to enter, taken together, never contain two that disqualify each other,
    and no festival that isn't over is left out without a reason.
 6. If I hold a showing back for as long as I'm told, it spoils no entry to keep or to enter, and I'm
@@ -20,7 +21,6 @@
    Withdrawing once it has begun gives none back. Unless it selected the film, I'm told that it's
    only taken to have shown it.
 10. I'm never told to keep, withdraw or enter a category that I've withdrawn from.
-11. A file with no withdrawal gets the same report as before withdrawals could be recorded.
 
 ## Other rules
 Choosing entries:

@@ -74,6 +74,8 @@ Set `today` each time, since no clock is read. Without it, no festival is ever c
   or, if the film was never shown, rejected with no `withdrawn_on`.
 - A festival that rejected the film is a "no". So is a closed one, except in the category of a
   standing entry.
+- A festival may excuse a film from its rules. So one with a standing entry is under `Clashes` and
+  `Give a more exact place` even if the film is eligible for nothing there.
 - Selected entries are chosen first, then submitted ones, then new ones.
 - When a planned showing has happened, move it to `past_showings`. One that's dated before `today`
   is taken not to have happened, and to be planned for `today`.
@@ -125,9 +127,10 @@ Proved, about the library's `Atlas`, `Season` and `Advice`:
 - **Reasons.** Every broken rule is given, and each reason is true, with the right names, ages and
   limits. A past showing, or a festival that has shown the film, is blamed for one of the premieres
   that it used up.
-- **Clashes.** Each planned showing, and each festival that the film could enter, is listed with
-  exactly the eligible entries that it would spoil, and no other festival is. The area that's named
-  is one whose premiere the entry needs, and in which that showing counts.
+- **Clashes.** Each planned showing, and each festival that may yet show the film, is listed with
+  exactly the eligible entries that it would spoil, and no other festival is. A festival *may yet
+  show the film* if the film could enter it, or if it isn't over and has a standing entry. The area
+  that's named is one whose premiere the entry needs, and in which that showing counts.
 - **Recommended entries** are those to keep and those to enter. They're eligible, are at different
   festivals, and never disqualify each other. There's at least one if any category is a "yes".
 - **Entries that are passed over.** An eligible entry gives way only to a recommended one that's
@@ -150,7 +153,7 @@ Proved, about the library's `Atlas`, `Season` and `Advice`:
   one on each day that it's told to wait. The entry that it waits for is a recommended one.
 - **Vague places.** A more exact place is asked for exactly when a screening's place is partly, and
   not wholly, in an area whose premiere an eligible entry needs. That covers past showings, planned
-  ones, and the festivals that have shown the film or that it could enter.
+  ones, and the festivals that have shown the film or may yet.
 - **Following the advice loses no premiere** to a past showing, a planned one or another
   recommended festival. src/safety.stet states this separately, as a check on the rules above.
 
@@ -177,7 +180,6 @@ Only tested:
   error blames.
 - That a festival is no longer listed from the day after its last.
 - The order of the reasons, and that a festival is blamed only once for a category.
-- That a file with no withdrawal gets the same report as before there were any.
 - That each category of a closed or rejecting festival is marked "no", and not merely not entered.
 - That a festival is listed only once to bring up to date, and which planned showings are listed
   there and moved to today.

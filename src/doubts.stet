@@ -9,23 +9,24 @@ import ./showings { Audience }
 // The screening is taken to be outside the premiere area, though part of its place is inside.
 pub data Doubt { showing: Text, place: Text, area: Text }
 
-// Looks at the film's own showings, and at those of the festivals that have shown it or that the
-// entries are at.
+// Looks at the film's own showings, and at those of the festivals that have shown it or may yet,
+// for places that are partly in an area whose premiere one of the entries needs.
 pub fn find_doubts(
   film: Film,
   shown_by: [Festival],
+  in_play: [Festival],
   entries: [Entry],
   atlas: Atlas,
 ) -> List<Doubt> {
   claim every doubt: Doubt {
     result.has(doubt)
-      == (is_shown(doubt.showing, :screening(doubt.place), film, shown_by, entries)
+      == (is_shown(doubt.showing, :screening(doubt.place), film, shown_by, in_play)
         and is_needed(doubt.area, entries)
         and is_partly_in(doubt.place, doubt.area, atlas))
   }
 
   areas = premiere_areas(entries)
-  named_showings(film, shown_by, entries)
+  named_showings(film, shown_by, in_play)
     .flat_map(((name, audience)) => doubts_in(name, audience, areas, atlas))
 }
 
@@ -35,16 +36,14 @@ spec fn is_shown(
   audience: Audience,
   film: Film,
   shown_by: [Festival],
-  entries: [Entry],
+  in_play: [Festival],
 ) -> Bool {
   (any past in film.past_showings { past.name == name and past.audience == audience })
     or (any festival in shown_by { festival.name == name and festival.audiences.has(audience) })
     or (any planned in film.planned_showings {
       planned.name == name and planned.audience == audience
     })
-    or any entry in entries {
-      entry.festival.name == name and entry.festival.audiences.has(audience)
-    }
+    or any festival in in_play { festival.name == name and festival.audiences.has(audience) }
 }
 
 spec fn is_needed(area: Text, entries: [Entry]) -> Bool {
@@ -58,20 +57,20 @@ spec fn is_partly_in(place: Text, area: Text, atlas: Atlas) -> Bool {
     and any part: Text { atlas.contains(area, part) and atlas.contains(place, part) }
 }
 
-fn named_showings(film: Film, shown_by: [Festival], entries: [Entry]) -> List<(Text, Audience)> {
+fn named_showings(film: Film, shown_by: [Festival], in_play: [Festival]) -> List<(Text, Audience)> {
   claim every name: Text, audience: Audience {
-    result.has((name, audience)) == is_shown(name, audience, film, shown_by, entries)
+    result.has((name, audience)) == is_shown(name, audience, film, shown_by, in_play)
   }
 
   var showings = film.past_showings.map(showing => (showing.name, showing.audience))
   for festival in shown_by { add_festival(edit showings, festival) }
   showings += film.planned_showings.map(showing => (showing.name, showing.audience))
-  for entry in entries { add_festival(edit showings, entry.festival) }
+  for festival in in_play { add_festival(edit showings, festival) }
 
   showings
 }
 
-// A festival has an entry for each of its categories, but is only asked about once.
+// A festival that's running has shown the film and is still in play, but is only asked about once.
 fn add_festival(edit showings: List<(Text, Audience)>, festival: Festival) {
   claim every name: Text, audience: Audience {
     showings.has((name, audience))

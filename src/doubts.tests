@@ -2,10 +2,16 @@ import ./festivals { Category, Festival }
 import ./samples { day, festival_in, sample_atlas, sample_film }
 import ./showings { Showing }
 
+// The film is eligible for every category of the festivals that are in play.
+fn doubts_with(film: Film, in_play: [Festival], shown_by: [Festival] = []) -> List<Doubt> {
+  entries = in_play.flat_map(festival => festival.entries())
+  find_doubts(film, shown_by, in_play, entries, sample_atlas())
+}
+
 fn doubts_about(place: Str, area: Text) -> List<Doubt> {
   showing = Showing { name: "Gala", date: day("2026-12-01"), audience: :screening(place) }
-  entries = festival_in("Chicago", "2027-05-14", "2027-05-16", [area]).entries()
-  find_doubts(Film { ..sample_film(), past_showings: [showing] }, [], entries, sample_atlas())
+  chicago = festival_in("Chicago", "2027-05-14", "2027-05-16", [area])
+  doubts_with(Film { ..sample_film(), past_showings: [showing] }, [chicago])
 }
 
 test "a place that's partly in a premiere area is doubted" {
@@ -19,9 +25,11 @@ test "a place that's wholly inside or outside isn't" {
 }
 
 test "a festival's own place can be too vague" {
-  entries = festival_in("UK", "2027-03-01", "2027-03-02").entries()
-    + festival_in("London", "2027-05-14", "2027-05-16", ["London"]).entries()
-  expect find_doubts(sample_film(), [], entries, sample_atlas())
+  festivals = [
+    festival_in("UK", "2027-03-01", "2027-03-02"),
+    festival_in("London", "2027-05-14", "2027-05-16", ["London"]),
+  ]
+  expect doubts_with(sample_film(), festivals)
     == [Doubt { showing: "UK", place: "UK", area: "London" }]
 }
 
@@ -41,7 +49,7 @@ test "every showing, past or planned, is set against every festival's and catego
     categories: [Category { name: "Open" }, Category { name: "New", premiere_in: ["Belfast"] }],
   }
 
-  expect find_doubts(film, [], chicago.entries(), sample_atlas()) == [
+  expect doubts_with(film, [chicago]) == [
     Doubt { showing: "Fair", place: "England", area: "London" },
     Doubt { showing: "Tour", place: "Ireland", area: "Belfast" },
   ]
@@ -57,8 +65,7 @@ test "a festival that has shown the film is asked about once, after the film's p
 
   over = festival_in("Europe", "2027-01-01", "2027-01-02")
   running = festival_in("UK", "2027-03-01", "2027-03-02")
-  entries =
-    running.entries() + festival_in("London", "2027-05-14", "2027-05-16", ["London"]).entries()
-  expect find_doubts(film, [over, running], entries, sample_atlas()).map(doubt => doubt.showing)
+  london = festival_in("London", "2027-05-14", "2027-05-16", ["London"])
+  expect doubts_with(film, [running, london], shown_by: [over, running]).map(doubt => doubt.showing)
     == ["Fair", "Europe", "UK", "Tour"]
 }

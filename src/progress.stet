@@ -117,9 +117,7 @@ pub fn is_over(festival: Festival, today: Date?) -> Bool {
 
 // The status of the film's entry in this very category, unless it was rejected or withdrawn.
 pub fn standing_status(film: Film, entry: Entry) -> Status? {
-  film.entries.first_where(made => {
-    is_in_category(made, entry) and made.status is not :rejected and made.withdrawn_on is none
-  })?.status
+  film.entries.first_where(made => is_in_category(made, entry) and stands(made))?.status
 }
 
 fn withdrawal_date(film: Film, entry: Entry) -> Date? {
@@ -133,6 +131,12 @@ fn is_in_category(made: Submission, entry: Entry) -> Bool {
 }
 
 pub fn is_standing(film: Film, entry: Entry) -> Bool { standing_status(film, entry) is not none }
+
+pub fn has_standing_entry(festival: Festival, film: Film) -> Bool {
+  film.entries.any(made => made.festival == festival.name and stands(made))
+}
+
+fn stands(made: Submission) -> Bool { made.status is not :rejected and made.withdrawn_on is none }
 
 // A festival is taken to have shown any film whose entry was standing as it began. A later
 // withdrawal can't undo a public showing.

@@ -4,7 +4,8 @@
 
 import time { Date }
 import ./actions { by_priority }
-import ./doubts { Doubt }
+import ./clashes { disqualifies, festival_risk }
+import ./doubts { Doubt, find_doubts }
 import ./festivals { Entry, Festival }
 import ./films { Film, Submission }
 import ./places { Atlas }
@@ -95,21 +96,38 @@ pub proof fn no_festival_spoils_a_category_without_a_warning(
   season: Season,
   film: Film,
   today: Date?,
+  festival: Festival,
+  entry: Entry,
 ) {
-  claim if season.advise_on(film, today) returns advice {
-    every festival in season.festivals {
-      every entry in advice.eligible {
-        if is_entered_or_open(festival, film, advice.eligible)
-            and festival.name != entry.festival.name
-            and festival.first_day <= entry.festival.last_day
-            and any audience in festival.audiences {
-              not keeps_premiere(entry, audience, season.atlas)
-            } {
-          any risk in advice.festival_risks {
-            risk.festival == festival and any loss in risk.losses { loss.entry == entry }
-          }
-        }
-      }
+  require season.festivals.has(festival), festival.name != entry.festival.name
+  require festival.first_day <= entry.festival.last_day
+  require any audience in festival.audiences { not keeps_premiere(entry, audience, season.atlas) }
+  claim if season.advise_on(film, today) returns advice
+      and advice.eligible.has(entry)
+      and is_entered_or_open(festival, film, advice.eligible) {
+    any risk in advice.festival_risks {
+      risk.festival == festival and any loss in risk.losses { loss.entry == entry }
+    }
+  }
+
+  every_entered_or_open_festival_is_looked_at(season, film, today)
+  prove disqualifies(festival, entry, season.atlas)
+    and entry.excludes_festival(festival, season.atlas)
+  if season.advise_on(film, today) returns advice and advice.eligible.has(entry) {
+    prove not advice.shown_by.has(festival)
+    spec found = festival_risk(festival, advice.eligible, season.atlas)
+    prove found.losses.map(loss => loss.entry).has(entry)
+    prove any loss in found.losses { loss.entry == entry }
+    prove if is_entered_or_open(festival, film, advice.eligible) {
+      any risk in advice.festival_risks { risk.festival == festival }
+    }
+
+    prove every risk in advice.festival_risks {
+      if risk.festival == festival { risk == found }
+    }
+
+    prove if is_entered_or_open(festival, film, advice.eligible) {
+      advice.festival_risks.has(found)
     }
   }
 }
@@ -119,20 +137,26 @@ pub proof fn no_festival_is_vague_without_a_warning(
   season: Season,
   film: Film,
   today: Date?,
+  festival: Festival,
+  entry: Entry,
   doubt: Doubt,
 ) {
-  claim if season.advise_on(film, today) returns advice {
-    every festival in season.festivals {
-      every entry in advice.eligible {
-        if is_entered_or_open(festival, film, advice.eligible)
-            and festival.name == doubt.showing
-            and festival.audiences.has(:screening(doubt.place))
-            and (entry.festival.premiere_in.has(doubt.area)
-              or entry.category.premiere_in.has(doubt.area))
-            and season.atlas.overlap(doubt.area, doubt.place) {
-          season.atlas.contains(doubt.area, doubt.place) or advice.doubts.has(doubt)
-        }
-      }
+  require season.festivals.has(festival), festival.name == doubt.showing
+  require festival.audiences.has(:screening(doubt.place))
+  require entry.festival.premiere_in.has(doubt.area) or entry.category.premiere_in.has(doubt.area)
+  require season.atlas.overlap(doubt.area, doubt.place)
+  require not season.atlas.contains(doubt.area, doubt.place)
+  claim if season.advise_on(film, today) returns advice
+      and advice.eligible.has(entry)
+      and is_entered_or_open(festival, film, advice.eligible) {
+    advice.doubts.has(doubt)
+  }
+
+  every_entered_or_open_festival_is_looked_at(season, film, today)
+  if season.advise_on(film, today) returns advice and advice.eligible.has(entry) {
+    spec in_play = advice.festival_risks.map(risk => risk.festival)
+    prove if advice.shown_by.has(festival) or in_play.has(festival) {
+      find_doubts(film, advice.shown_by, in_play, advice.eligible, season.atlas).has(doubt)
     }
   }
 }
@@ -311,6 +335,18 @@ pub proof fn an_eligible_film_is_entered(season: Season, film: Film, today: Date
     if advice.recommendation.entries.first() is some(entry) {
       advice.eligible.has(entry)
         and any verdict in advice.verdicts { verdict.entry == entry and verdict.is_eligible() }
+    }
+  }
+}
+
+// One that's over can't clash any more, but has shown the film.
+proof fn every_entered_or_open_festival_is_looked_at(season: Season, film: Film, today: Date?) {
+  claim if season.advise_on(film, today) returns advice {
+    every festival in season.festivals {
+      if is_entered_or_open(festival, film, advice.eligible) {
+        advice.shown_by.has(festival)
+          or advice.festival_risks.map(risk => risk.festival).has(festival)
+      }
     }
   }
 }

@@ -13,8 +13,8 @@ import ./festivals { Category, Entry, Festival }
 import ./films { Film }
 import ./places { Atlas }
 import ./progress { Barrier, ProgressError, are_valid_deadlines, barrier, check_deadlines }
-import ./progress { check_record, has_shown, is_over, is_overdue, is_unconfirmed, is_valid_record }
-import ./progress { rescheduled }
+import ./progress { check_record, has_shown, has_standing_entry, is_over, is_overdue }
+import ./progress { is_unconfirmed, is_valid_record, rescheduled }
 import ./recommendation { Recommendation, are_compatible, recommend }
 import ./showings { Audience, Showing }
 import ./waiting { Timing, timing }
@@ -89,7 +89,7 @@ pub data Advice {
   verdicts: List<Verdict>,  // for every category of a festival that isn't over
   eligible: List<Entry>,  // those with no refusals and no barrier
   showing_risks: List<ShowingRisk>,  // the eligible entries that each planned showing would spoil
-  festival_risks: List<FestivalRisk>,  // the same, for each festival that the film could enter
+  festival_risks: List<FestivalRisk>,  // the same, for each festival that may yet show the film
   recommendation: Recommendation,  // standing entries and new ones alike
   timings: List<Timing>,  // when each planned showing is safe for the recommended entries
   doubts: List<Doubt>,  // screenings that need a more exact place
@@ -140,18 +140,10 @@ pub fn Season.advise_on(self, film: Film, today: Date?) -> Advice fails NameErro
       )
   }
 
+  // Every festival that may yet show the film is tested, and nobody is warned off by any other.
   claim if succeeds {
-    every entry in result.eligible {
-      any risk in result.festival_risks { risk.festival == entry.festival }
-    }
-  }
-
-  // Nobody is warned off by a festival that isn't listed, or that the film can't enter.
-  claim if succeeds {
-    every risk in result.festival_risks {
-      @festivals.has(risk.festival)
-        and any entry in result.eligible { entry.festival.name == risk.festival.name }
-    }
+    result.festival_risks.map(risk => risk.festival)
+      == @festivals.filter(festival => is_in_play(festival, film, result.eligible, today))
   }
 
   claim if succeeds {
@@ -194,7 +186,13 @@ pub fn Season.advise_on(self, film: Film, today: Date?) -> Advice fails NameErro
   }
 
   claim if succeeds {
-    result.doubts == find_doubts(film, result.shown_by, result.eligible, @atlas)
+    result.doubts == find_doubts(
+      film,
+      result.shown_by,
+      result.festival_risks.map(risk => risk.festival),
+      result.eligible,
+      @atlas,
+    )
   }
 
   claim if succeeds {
@@ -214,15 +212,16 @@ pub fn Season.advise_on(self, film: Film, today: Date?) -> Advice fails NameErro
   shown_by = @festivals.filter(festival => has_shown(festival, film, today))
   verdicts = judge(film, shown_by, listed, today, @atlas)
   eligible = eligible_entries(verdicts)
+  in_play = @in_play(film, eligible, today)
   recommendation = recommend(by_priority(film, eligible), @atlas)
   Advice {
     verdicts,
     eligible,
     showing_risks: planned.map(showing => showing_risk(showing, eligible, @atlas)),
-    festival_risks: @festival_risks(eligible),
+    festival_risks: in_play.map(festival => festival_risk(festival, eligible, @atlas)),
     recommendation,
     timings: planned.map(showing => timing(showing, recommendation.entries, @atlas)),
-    doubts: find_doubts(film, shown_by, eligible, @atlas),
+    doubts: find_doubts(film, shown_by, in_play, eligible, @atlas),
     actions: find_actions(film, listed, recommendation),
     shown_by,
     unconfirmed: @festivals.filter(festival => is_unconfirmed(festival, film, today)),
@@ -263,22 +262,22 @@ fn eligible_entries(verdicts: [Verdict]) -> List<Entry> {
   verdicts.filter(verdict => verdict.is_eligible()).map(verdict => verdict.entry)
 }
 
-// A festival that the film can't enter won't show it, so that one is no risk.
-fn Season.festival_risks(self, eligible: [Entry]) -> List<FestivalRisk> {
-  proved require every entry in eligible { @festivals.has(entry.festival) }
-  claim every entry in eligible {
-    any risk in result { risk.festival == entry.festival }
-  }
+// The festivals that may yet show the film: those that it could enter, and those where its entry is
+// standing, since they may excuse it from their rules.
+fn Season.in_play(self, film: Film, eligible: [Entry], today: Date?) -> List<Festival> {
+  claim result == @festivals.filter(festival => is_in_play(festival, film, eligible, today))
 
-  claim every risk in result {
-    @festivals.has(risk.festival) and any entry in eligible { entry.is_at(risk.festival) }
-  }
+  @festivals.filter(festival => {
+    eligible.any(entry => entry.is_at(festival))
+      or (not is_over(festival, today) and has_standing_entry(festival, film))
+  })
+}
 
-  claim every risk in result { risk == festival_risk(risk.festival, eligible, @atlas) }
-
-  @festivals
-    .filter(festival => eligible.any(entry => entry.is_at(festival)))
-    .map(festival => festival_risk(festival, eligible, @atlas))
+spec fn is_in_play(festival: Festival, film: Film, eligible: [Entry], today: Date?) -> Bool {
+  (any entry in eligible { entry.festival.name == festival.name })
+    or (not is_over(festival, today) and any made in film.entries {
+      made.festival == festival.name and made.status != :rejected and made.withdrawn_on is none
+    })
 }
 
 // Every category of every festival, in order of preference.
