@@ -659,3 +659,62 @@ test "a standing entry that the film isn't eligible for is still asked about, in
     "",
   ]
 }
+
+fn shown_by_london_in(place: Str) -> Film {
+  Film {
+    ..snail(),
+    past_showings: [
+      Showing { name: "London Young Reels", date: day("2027-05-14"), audience: :screening(place) },
+    ],
+    entries: [entered("London Young Reels", :selected, "Under 12s")],
+  }
+}
+
+test "a festival's own screening doesn't count against it, or twice against another" {
+  festivals = [london(), Festival { ..zagreb(), deadline: none }]
+
+  expect report_as_of("2027-05-15", festivals, [shown_by_london_in("London")]) == """
+    == The Snail Race (4:30) ==
+
+    Categories:
+      yes  London Young Reels / Under 12s
+      no   Zagreb Junior / First Look
+             London Young Reels has used up the World premiere
+      yes  Zagreb Junior / Panorama
+
+    Keep:
+      2027-05-14  London Young Reels / Under 12s (selected)
+
+    Enter:
+      2027-09-08  Zagreb Junior / Panorama
+
+    """
+}
+
+test "a screening with a festival's name, but not one of its audiences, counts against it" {
+  expect report_as_of("2027-05-15", [london()], [shown_by_london_in("Bristol")]) == """
+    == The Snail Race (4:30) ==
+
+    Categories:
+      no   London Young Reels / Under 12s
+             London Young Reels has used up the UK premiere
+
+    Withdraw:
+      London Young Reels / Under 12s, which the film isn't eligible for
+
+    Enter:
+      nothing, since no category is open to this film
+
+    """
+}
+
+test "a festival's own screening is still refused if it's after today" {
+  var film = shown_by_london_in("London")
+  film.past_showings[0].date = day("2027-05-16")
+
+  expect report_as_of("2027-05-15", [london()], [film]) fails ProgressError.not_yet_past(
+    "The Snail Race",
+    "London Young Reels",
+    _,
+  )
+}
