@@ -38,6 +38,9 @@ type Help = welcome | just(UpToTwo<Job>) | barring(UpToTwo<Job>)
 
 data Event { day: Small, reach: Reach }
 
+// A past showing may have the name of the festival with this number.
+data Past { event: Event, named_for: Small? }
+
 // One who turns 0 is born on that day.
 data Child { birthday: Small, turns: Small }
 
@@ -45,7 +48,7 @@ data Movie {
   seconds: Small,
   children: OneToThree<Child>,
   jobs: UpToTwo<Job>,
-  past: UpToTwo<Event>,
+  past: UpToTwo<Past>,
   plans: UpToTwo<Event>,
 }
 
@@ -136,6 +139,27 @@ fn Fest.has_screened(self, today: Int?) -> Bool {
   @phase(today) is :running | :over and @made?.status is some(:submitted | :selected)
 }
 
+fn Past.name(self, number: Int) -> Text {
+  if @named_for is some(fest) { "{fest}" } else { "past {number}" }
+}
+
+fn Past.is_a_festivals_own(self, fests: [Fest], today: Int?) -> Bool {
+  fest = fests.get(@named_for else return false) else return false
+  fest.has_screened(today) and fest.phase(@event.day) is :running and fest.reaches.has(@event.reach)
+}
+
+// The names and reaches of the past showings that count.
+fn Movie.history(self, fests: [Fest], today: Int?) -> List<(Text, Reach)> {
+  var history = List<(Text, Reach)>()
+  for number, past in @past {
+    if not past.is_a_festivals_own(fests, today) {
+      history.push((past.name(number), past.event.reach))
+    }
+  }
+
+  history
+}
+
 data Choice { number: Int, fest: Fest, section_number: Int, section: Section }
 
 fn Choice.label(self) -> Text { "{@number}/{@section_number}" }
@@ -175,8 +199,8 @@ fn Choice.is_spoiled_by(self, other: Choice) -> Bool {
 fn Choice.reasons_against(self, movie: Movie, fests: [Fest], today: Int?) -> List<Text> {
   var reasons = List<Text>()
   if @section.limits is some(limits) { reasons += limits.broken_by(movie, @fest.ages_on) }
-  for number, event in movie.past {
-    if @minds(event.reach) { reasons.push("past {number}") }
+  for (name, reach) in movie.history(fests, today) {
+    if @minds(reach) { reasons.push(name) }
   }
 
   for number, fest in fests {
@@ -246,8 +270,7 @@ fn vague_places(
   in_play: [Choice],
   eligible: [Choice],
 ) -> Set<Text> {
-  var reaches = List<(Text, Reach)>(), found = Set<Text>()
-  for number, event in movie.past { reaches.push(("past {number}", event.reach)) }
+  var reaches = movie.history(fests, today), found = Set<Text>()
   for number, event in movie.plans { reaches.push(("plan {number}", event.reach)) }
   for number, fest in fests {
     if fest.has_screened(today) or in_play.any(choice => choice.number == number) {
@@ -288,12 +311,16 @@ fn audience(reach: Reach) -> Audience {
   }
 }
 
-fn showings(kind: Str, events: [Event]) -> List<Showing> {
-  List.filled_by(events.size, at => Showing {
-    name: "{kind} {at}",
-    date: date(events[at].day),
-    audience: audience(events[at].reach),
-  })
+fn showing(name: Str, event: Event) -> Showing {
+  Showing { name, date: date(event.day), audience: audience(event.reach) }
+}
+
+fn past_showings(past: [Past]) -> List<Showing> {
+  List.filled_by(past.size, at => showing(past[at].name(at), past[at].event))
+}
+
+fn planned_showings(plans: [Event]) -> List<Showing> {
+  List.filled_by(plans.size, at => showing("plan {at}", plans[at]))
 }
 
 fn maker(number: Int, child: Child) -> Maker {
@@ -317,8 +344,8 @@ fn film(movie: Movie, fests: [Fest]) -> Film {
     running_time: running_time(movie.seconds),
     makers: List.filled_by(movie.children.size, at => maker(at, movie.children[at])),
     adult_jobs: job_names(movie.jobs),
-    past_showings: showings("past", movie.past),
-    planned_showings: showings("plan", movie.plans),
+    past_showings: past_showings(movie.past),
+    planned_showings: planned_showings(movie.plans),
     entries: submissions(fests),
   }
 }
@@ -407,7 +434,7 @@ fn compare(fests: [Fest], movie: Movie, today: Today? = none) {
       ..fest,
       made: fest.made.map(made => with_valid_withdrawal(made, now)),
     }),
-    Movie { ..movie, past: movie.past.filter(event => event.day <= now) },
+    Movie { ..movie, past: movie.past.filter(past => past.event.day <= now) },
     now,
   )
 }
@@ -424,7 +451,7 @@ fn compare_valid(fests: [Fest], movie: Movie, today: Int?) {
       .filter(at => fests[at].has_screened(today) and fests[at].made?.status == :submitted)
       .map(at => "{at}")
   expect advice.overdue
-    == showings("plan", movie.plans).filter(plan => today is some(now) and plan.date < date(now))
+    == planned_showings(movie.plans).filter(plan => today is some(now) and plan.date < date(now))
 
   choices = all_choices(fests).filter(choice => choice.fest.phase(today) is not :over)
   expect advice.verdicts.map(verdict => (label(verdict.entry), reasons(verdict)))
@@ -499,6 +526,22 @@ test "advice matches the model during the season when no category has limits" (
   today: Today,
 ) {
   compare(without_limits(fests), Movie { ..movie, past: [] }, today)
+}
+
+// Above, a past showing seldom has both the name of a festival and one of its audiences.
+test "advice matches the model when past showings look like a festival's own" (
+  fests: OneToThree<Fest>,
+  movie: Movie,
+  today: Today,
+  pick: Small,
+) {
+  past = movie.past.map(listed => {
+    number = (listed.named_for else 0) % fests.size
+    reaches = fests[number].reaches
+    Past { event: Event { ..listed.event, reach: reaches[pick % reaches.size] }, named_for: number }
+  })
+
+  compare(without_limits(fests), Movie { ..movie, past }, today)
 }
 
 test "a verdict matches the model when a category has limits" (

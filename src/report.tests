@@ -378,3 +378,35 @@ test "a withdrawal saves the premieres only if it comes before the festival's fi
       ["Bristol has begun, and is taken to have shown the film"]
     }
 }
+
+test "a past showing is a festival's own only with its name, an audience as written, and its days" {
+  london = Festival {
+    ..festival_in("London", "2027-05-14", "2027-05-16"),
+    audiences: [:screening("London"), :online_in(["UK", "Ireland"])],
+  }
+
+  festivals = [london, festival_in("Chicago", "2027-09-01", "2027-09-02", ["World"])]
+  (name, is_its_name) = each(("London", true), ("london", false), ("Chicago", false))
+  (date, is_its_day) =
+    each(("2027-05-13", false), ("2027-05-14", true), ("2027-05-16", true), ("2027-05-17", false))
+  (audience, is_its_audience) = each(
+    (Audience.screening("London"), true),
+    (Audience.online_in(["UK", "Ireland"]), true),
+    (Audience.online_in(["Ireland", "UK"]), false),
+    (Audience.screening("England"), false),
+  )
+
+  (made, has_shown) = each(
+    (entered("London", :submitted), true),
+    (withdrawn(entered("London", :selected), "2027-05-14"), true),
+    (withdrawn(entered("London", :selected), "2027-05-13"), false),
+    (entered("London", :rejected), false),
+  )
+
+  unlisted = Film { ..sample_film(), entries: [made] }
+  listed = Film { ..unlisted, past_showings: [showing(name, date, audience)] }
+  report = report_as_of("2027-05-17", festivals, listed)
+  expect report.contains("{name} has used up the World premiere")
+  expect (report == report_as_of("2027-05-17", festivals, unlisted))
+    == (is_its_name and is_its_day and is_its_audience and has_shown)
+}

@@ -12,7 +12,7 @@ import ./places { Atlas }
 import ./progress { barrier, is_standing, is_valid_record }
 import ./recommendation { recommend, rival_in }
 import ./season { Season }
-import ./showings { Audience }
+import ./showings { Audience, Showing }
 
 pub proof fn no_premiere_is_already_lost(season: Season, film: Film, today: Date?) {
   claim if season.advise_on(film, today) returns advice {
@@ -77,6 +77,26 @@ pub proof fn no_premiere_survives_a_festival_that_has_shown_the_film(
     every festival in advice.shown_by {
       every entry in advice.eligible { not entry.excludes_festival(festival, season.atlas) }
     }
+  }
+}
+
+// Keeping a fuller record costs nothing: the advice is the same wherever such a showing is listed.
+pub proof fn listing_a_festivals_own_showing_changes_nothing(
+  season: Season,
+  film: Film,
+  fuller: Film,
+  at: Size,
+  today: Date,
+) {
+  spec past = fuller.past_showings
+
+  require at < past.size, film.past_showings == past[..at] + past[at + 1..]
+  require film == Film { ..fuller, past_showings: film.past_showings }
+
+  claim if season.advise_on(film, today) returns advice
+      and season.advise_on(fuller, today) returns fuller_advice
+      and any festival in advice.shown_by { is_own(past[at], festival) } {
+    fuller_advice == advice
   }
 }
 
@@ -406,6 +426,12 @@ spec fn was_live_as_it_began(made: Submission, festival: Festival) -> Bool {
   made.festival == festival.name
     and made.status != :rejected
     and (if made.withdrawn_on is some(date) { festival.first_day <= date })
+}
+
+spec fn is_own(showing: Showing, festival: Festival) -> Bool {
+  showing.name == festival.name
+    and festival.audiences.has(showing.audience)
+    and festival.first_day <= showing.date <= festival.last_day
 }
 
 spec fn is_for(made: Submission, entry: Entry) -> Bool {
