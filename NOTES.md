@@ -17,9 +17,9 @@
 7. A misspelled place, job, rule or entry is refused, and never makes a film look eligible.
 8. A standing entry is never given up for one that I haven't made, and I'm never told to enter a
    festival that has closed or rejected the film.
-9. A festival that has shown a film uses up its premieres elsewhere, as any public showing does.
-   Withdrawing once it has begun gives none back. Unless it selected the film, I'm told that it's
-   only taken to have shown it.
+9. A festival that has shown a film uses up its premieres elsewhere, as any public showing does,
+   whether or not I also list the showing. Withdrawing once it has begun gives none back. Unless it
+   selected the film, I'm told that it's only taken to have shown it.
 10. I'm never told to keep, withdraw or enter a category that I've withdrawn from.
 
 ## Other rules
@@ -40,7 +40,8 @@ Choosing entries:
 Premieres:
 - A premiere condition lasts through the festival's last day, since nobody knows which day the film
   will be shown. So two festivals that overlap can each spoil the other.
-- A past showing counts whatever its date, even one after the festival.
+- A past showing counts whatever its date, even one after the festival. One that's a festival's own
+  counts only as that festival's showing.
 - A begun festival has shown any film whose entry was standing as it began, even one that isn't
   eligible. It doesn't use up the premieres that its own categories need.
 - Such a festival is blamed once for a category, after the film's own past showings. The area that's

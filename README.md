@@ -72,6 +72,10 @@ Set `today` each time, since no clock is read. Without it, no festival is ever c
 - Each festival that's taken to have shown the film is listed under `Bring up to date`, unless an
   entry that was standing as it began is selected. **To clear that line, mark the entry selected**
   or, if the film was never shown, rejected with no `withdrawn_on`.
+- You needn't add a festival's own screening to `past_showings`. If you do, it changes nothing, so
+  long as the festival is taken to have shown the film, and the showing has **the festival's exact
+  name, one of its `audiences` as written, and a date from its first day to its last.** Any other
+  past showing counts as a separate one, even against that festival.
 - A festival that rejected the film is a "no". So is a closed one, except in the category of a
   standing entry.
 - A festival may excuse a film from its rules. So one with a standing entry is under `Clashes` and
@@ -149,6 +153,8 @@ Proved, about the library's `Atlas`, `Season` and `Advice`:
 - **A festival that has shown the film** uses up the premieres of the areas where it was shown, for
   every other festival. That holds even if you withdrew the entry on or after the first day. It's
   listed to bring up to date exactly when no entry that was standing as it began is selected.
+- **A festival's own showing** makes no difference to any of the advice, if you list it as a past
+  showing. The rest of this list doesn't count it as one, except that it can't be after `today`.
 - **Waiting.** A planned showing that waits as advised spoils no recommended entry, and would spoil
   one on each day that it's told to wait. The entry that it waits for is a recommended one.
 - **Vague places.** A more exact place is asked for exactly when a screening's place is partly, and

@@ -158,6 +158,20 @@ fn stood_on_first_day(made: Submission, festival: Festival) -> Bool {
     and not (made.withdrawn_on is some(date) and date < festival.first_day)
 }
 
+// A festival that has shown the film counts already, and never against itself. So its own showings
+// are left out of the film's past ones, for judging it.
+pub fn without_own_showings(film: Film, shown_by: [Festival]) -> Film {
+  past_showings =
+    film.past_showings.filter(past => not shown_by.any(festival => is_own_showing(past, festival)))
+  Film { ..film, past_showings }
+}
+
+fn is_own_showing(showing: Showing, festival: Festival) -> Bool {
+  showing.name == festival.name
+    and festival.audiences.has(showing.audience)
+    and festival.first_day <= showing.date <= festival.last_day
+}
+
 fn has_rejected(festival: Festival, film: Film) -> Bool {
   film.entries.any(made => made.festival == festival.name and made.status is :rejected)
 }

@@ -6,18 +6,46 @@ import time { Date }
 import ./actions { by_priority }
 import ./clashes { disqualifies, festival_risk }
 import ./doubts { Doubt, find_doubts }
+import ./eligibility { is_eligible }
 import ./festivals { Entry, Festival }
 import ./films { Film, Submission }
 import ./places { Atlas }
-import ./progress { barrier, is_standing, is_valid_record }
+import ./progress { barrier, is_standing, is_valid_record, without_own_showings }
 import ./recommendation { recommend, rival_in }
 import ./season { Season }
 import ./showings { Audience, Showing }
 
+// The one exception is a showing by the entry's own festival.
 pub proof fn no_premiere_is_already_lost(season: Season, film: Film, today: Date?) {
   claim if season.advise_on(film, today) returns advice {
     every entry in advice.recommendation.entries {
-      every past in film.past_showings { keeps_premiere(entry, past.audience, season.atlas) }
+      every past in film.past_showings {
+        keeps_premiere(entry, past.audience, season.atlas)
+          or (advice.shown_by.has(entry.festival) and is_own(past, entry.festival))
+      }
+    }
+  }
+
+  if season.advise_on(film, today) returns advice {
+    spec judged = without_own_showings(film, advice.shown_by)
+    prove every entry in advice.eligible {
+      is_eligible(judged, advice.shown_by, entry, season.atlas)
+    }
+
+    prove every entry in advice.eligible {
+      every past in film.past_showings {
+        if entry.excludes(past.audience, season.atlas) {
+          any festival in advice.shown_by { is_own(past, festival) and entry.is_at(festival) }
+        }
+      }
+    } by {
+      only_its_own_showing_is_excused(film, advice.shown_by, entry, past, season.atlas)
+    }
+
+    prove every entry in advice.eligible {
+      every festival in advice.shown_by {
+        if entry.is_at(festival) { festival == entry.festival }
+      }
     }
   }
 }
@@ -98,6 +126,23 @@ pub proof fn listing_a_festivals_own_showing_changes_nothing(
       and any festival in advice.shown_by { is_own(past[at], festival) } {
     fuller_advice == advice
   }
+
+  if season.advise_on(film, today) returns advice
+      and season.advise_on(fuller, today) returns fuller_advice
+      and any festival in advice.shown_by { is_own(past[at], festival) } {
+    prove fuller_advice.shown_by == advice.shown_by
+    an_own_showing_is_left_out(film, fuller, at, advice.shown_by)
+    prove fuller_advice.verdicts.map(verdict => verdict.entry)
+      == advice.verdicts.map(verdict => verdict.entry)
+    prove fuller_advice.verdicts == advice.verdicts
+    prove fuller_advice.eligible == advice.eligible
+    prove fuller_advice.recommendation == advice.recommendation
+    prove fuller_advice.actions == advice.actions
+    prove fuller_advice.festival_risks.map(risk => risk.festival)
+      == advice.festival_risks.map(risk => risk.festival)
+    prove fuller_advice.festival_risks == advice.festival_risks
+    prove fuller_advice.doubts == advice.doubts
+  }
 }
 
 // Taking a film to have been shown costs it premieres, so that's never a silent guess.
@@ -174,9 +219,10 @@ pub proof fn no_festival_is_vague_without_a_warning(
 
   every_entered_or_open_festival_is_looked_at(season, film, today)
   if season.advise_on(film, today) returns advice and advice.eligible.has(entry) {
+    spec judged = without_own_showings(film, advice.shown_by)
     spec in_play = advice.festival_risks.map(risk => risk.festival)
     prove if advice.shown_by.has(festival) or in_play.has(festival) {
-      find_doubts(film, advice.shown_by, in_play, advice.eligible, season.atlas).has(doubt)
+      find_doubts(judged, advice.shown_by, in_play, advice.eligible, season.atlas).has(doubt)
     }
   }
 }
@@ -357,6 +403,33 @@ pub proof fn an_eligible_film_is_entered(season: Season, film: Film, today: Date
         and any verdict in advice.verdicts { verdict.entry == entry and verdict.is_eligible() }
     }
   }
+}
+
+// Another festival's showing is left out too, but that festival is still held against the entry.
+proof fn only_its_own_showing_is_excused(
+  film: Film,
+  shown_by: [Festival],
+  entry: Entry,
+  past: Showing,
+  atlas: Atlas,
+) {
+  claim if is_eligible(without_own_showings(film, shown_by), shown_by, entry, atlas)
+      and film.past_showings.has(past)
+      and entry.excludes(past.audience, atlas) {
+    any festival in shown_by { is_own(past, festival) and entry.is_at(festival) }
+  }
+}
+
+proof fn an_own_showing_is_left_out(film: Film, fuller: Film, at: Size, shown_by: [Festival]) {
+  spec past = fuller.past_showings
+
+  require at < past.size, film.past_showings == past[..at] + past[at + 1..]
+  require any festival in shown_by { is_own(past[at], festival) }
+
+  claim without_own_showings(fuller, shown_by).past_showings
+    == without_own_showings(film, shown_by).past_showings
+
+  prove past == past[..at] + [past[at]] + past[at + 1..]
 }
 
 // One that's over can't clash any more, but has shown the film.

@@ -14,7 +14,7 @@ import ./films { Film }
 import ./places { Atlas }
 import ./progress { Barrier, ProgressError, are_valid_deadlines, barrier, check_deadlines }
 import ./progress { check_record, has_shown, has_standing_entry, is_over, is_overdue }
-import ./progress { is_unconfirmed, is_valid_record, rescheduled }
+import ./progress { is_unconfirmed, is_valid_record, rescheduled, without_own_showings }
 import ./recommendation { Recommendation, are_compatible, recommend }
 import ./showings { Audience, Showing }
 import ./waiting { Timing, timing }
@@ -110,6 +110,9 @@ pub fn Season.advise(self, film: Film) -> Advice fails NameError {
 
 // Advice for the season as it stands today.
 pub fn Season.advise_on(self, film: Film, today: Date?) -> Advice fails NameError | ProgressError {
+  spec as_judged =
+    without_own_showings(film, @festivals.filter(festival => has_shown(festival, film, today)))
+
   claim succeeds
     == (is_valid_film(film, @atlas, @jobs)
       and are_valid_deadlines(@festivals, today)
@@ -122,20 +125,23 @@ pub fn Season.advise_on(self, film: Film, today: Date?) -> Advice fails NameErro
 
   claim if succeeds {
     every verdict in result.verdicts {
-      verdict.refusals.is_empty() == is_eligible(film, result.shown_by, verdict.entry, @atlas)
-        and verdict.refusals == refusals(film, result.shown_by, verdict.entry, @atlas)
+      verdict.refusals.is_empty() == is_eligible(as_judged, result.shown_by, verdict.entry, @atlas)
+        and verdict.refusals == refusals(as_judged, result.shown_by, verdict.entry, @atlas)
         and verdict.barrier == barrier(film, verdict.entry, today)
     }
   }
 
   claim if succeeds { result.eligible == eligible_entries(result.verdicts) }
+  claim if succeeds {
+    every entry in result.eligible { @festivals.has(entry.festival) }
+  }
 
   // They stay in order of preference, which the recommendation goes by.
   claim if succeeds {
     result.eligible == @entries()
       .filter(entry => not is_over(entry.festival, today))
       .filter(
-        entry => is_eligible(film, result.shown_by, entry, @atlas)
+        entry => is_eligible(as_judged, result.shown_by, entry, @atlas)
           and barrier(film, entry, today) is none
       )
   }
@@ -164,7 +170,7 @@ pub fn Season.advise_on(self, film: Film, today: Date?) -> Advice fails NameErro
 
   claim if succeeds {
     every entry in result.eligible {
-      is_eligible(film, result.shown_by, entry, @atlas)
+      is_eligible(as_judged, result.shown_by, entry, @atlas)
         and result.verdicts.map(verdict => verdict.entry).has(entry)
     }
   }
@@ -187,7 +193,7 @@ pub fn Season.advise_on(self, film: Film, today: Date?) -> Advice fails NameErro
 
   claim if succeeds {
     result.doubts == find_doubts(
-      film,
+      as_judged,
       result.shown_by,
       result.festival_risks.map(risk => risk.festival),
       result.eligible,
@@ -210,7 +216,8 @@ pub fn Season.advise_on(self, film: Film, today: Date?) -> Advice fails NameErro
   planned = film.planned_showings.map(showing => rescheduled(showing, today))
   listed = @entries().filter(entry => not is_over(entry.festival, today))
   shown_by = @festivals.filter(festival => has_shown(festival, film, today))
-  verdicts = judge(film, shown_by, listed, today, @atlas)
+  judged = without_own_showings(film, shown_by)
+  verdicts = judge(judged, shown_by, listed, today, @atlas)
   eligible = eligible_entries(verdicts)
   in_play = @in_play(film, eligible, today)
   recommendation = recommend(by_priority(film, eligible), @atlas)
@@ -221,7 +228,7 @@ pub fn Season.advise_on(self, film: Film, today: Date?) -> Advice fails NameErro
     festival_risks: in_play.map(festival => festival_risk(festival, eligible, @atlas)),
     recommendation,
     timings: planned.map(showing => timing(showing, recommendation.entries, @atlas)),
-    doubts: find_doubts(film, shown_by, in_play, eligible, @atlas),
+    doubts: find_doubts(judged, shown_by, in_play, eligible, @atlas),
     actions: find_actions(film, listed, recommendation),
     shown_by,
     unconfirmed: @festivals.filter(festival => is_unconfirmed(festival, film, today)),
