@@ -535,21 +535,6 @@ test "a withdrawal after today is refused" {
   ) and date == day("2027-02-11")
 }
 
-test "a withdrawn entry is still the film's one entry at its festival" {
-  film = Film {
-    ..snail(),
-    entries: [
-      withdrawn(entered("Zagreb Junior", :submitted, "First Look"), "2027-03-28"),
-      entered("Zagreb Junior", :submitted, "Panorama"),
-    ],
-  }
-
-  expect report_as_of("2027-04-01", [zagreb_in_cinemas()], [film]) fails ProgressError.second_entry(
-    "The Snail Race",
-    "Zagreb Junior",
-  )
-}
-
 test "a festival that was withdrawn from too late is still said to have shown the film" {
   film = Film {
     ..snail(),
@@ -716,5 +701,68 @@ test "a festival's own screening is still refused if it's after today" {
     "The Snail Race",
     "London Young Reels",
     _,
+  )
+}
+
+test "a new entry is kept beside a withdrawn one at the same festival" {
+  film = Film {
+    ..snail(),
+    entries: [
+      withdrawn(entered("Zagreb Junior", :submitted, "First Look"), "2027-03-28"),
+      entered("Zagreb Junior", :submitted, "Panorama"),
+    ],
+  }
+
+  expect report_as_of("2027-04-01", [zagreb_in_cinemas()], [film]) == """
+    == The Snail Race (4:30) ==
+
+    Categories:
+      no   Zagreb Junior / First Look
+             it was withdrawn on 2027-03-28
+      yes  Zagreb Junior / Panorama
+
+    Keep:
+      2027-09-08  Zagreb Junior / Panorama (submitted)
+
+    """
+}
+
+test "two withdrawals at one festival are both remembered, each with its date" {
+  film = Film {
+    ..snail(),
+    entries: [
+      withdrawn(entered("Zagreb Junior", :submitted, "Panorama"), "2027-02-01"),
+      withdrawn(entered("Zagreb Junior", :submitted, "First Look"), "2027-02-10"),
+    ],
+  }
+
+  festivals = [Festival { ..london(), deadline: none }, zagreb()]
+  expect report_as_of("2027-02-10", festivals, [film]) == """
+    == The Snail Race (4:30) ==
+
+    Categories:
+      yes  London Young Reels / Under 12s
+      no   Zagreb Junior / First Look
+             it was withdrawn on 2027-02-10
+      no   Zagreb Junior / Panorama
+             it was withdrawn on 2027-02-01
+
+    Enter:
+      2027-05-14  London Young Reels / Under 12s
+
+    """
+}
+
+test "two entries that aren't withdrawn, or two in one category, are refused" {
+  panorama = entered("Zagreb Junior", :submitted, "Panorama")
+  (one, other) = each(
+    (panorama, entered("Zagreb Junior", :rejected, "First Look")),
+    (withdrawn(panorama, "2027-02-01"), panorama),
+  )
+  film = Film { ..snail(), entries: [one, other] }
+
+  expect report_as_of("2027-02-10", [zagreb()], [film]) fails ProgressError.second_entry(
+    "The Snail Race",
+    "Zagreb Junior",
   )
 }
