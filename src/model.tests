@@ -56,14 +56,13 @@ data Span { low: Small?, high: Small? }
   where not (low is some(least) and high is some(most) and least > most)
 
 data Limits { seconds: Span, ages: Span, goes_by_oldest: Bool, help: Help }
-data Section { premieres: UpToTwo<Region>, limits: Limits? }
+data Section { premieres: UpToTwo<Region>, limits: Limits?, made: Made? = none }
 
-// The film's entry at a festival. `pick` wraps around the festival's sections.
-data Made { pick: Small, status: Status, withdrawn_on: Today? }
+// The film's entry in a section.
+data Made { status: Status, withdrawn_on: Today? }
 
 data Fest {
   days_closed: Small?,  // between its deadline and the day that it opens
-  made: Made?,
   opens: Small,
   extra_days: Small,
   reaches: OneToThree<Reach>,
@@ -134,10 +133,17 @@ fn Fest.phase(self, today: Int?) -> Phase {
   if @days_closed is some(days) and @opens - now <= days { :closed } else { :open }
 }
 
-fn Fest.has_screened(self, today: Int?) -> Bool {
-  if @made?.withdrawn_on is some(on) and @phase(on) is :open | :closed { return false }
-  @phase(today) is :running | :over and @made?.status is some(:submitted | :selected)
+// The statuses of the entries that were standing as it began, if it has.
+fn Fest.screened(self, today: Int?) -> List<Status> {
+  if @phase(today) is :open | :closed { return [] }
+  @sections
+    .filter_map(section => section.made)
+    .filter(made => not (made.withdrawn_on is some(on) and @phase(on) is :open | :closed))
+    .map(made => made.status)
+    .filter(status => status is :submitted | :selected)
 }
+
+fn Fest.has_screened(self, today: Int?) -> Bool { not @screened(today).is_empty() }
 
 fn Past.name(self, number: Int) -> Text {
   if @named_for is some(fest) { "{fest}" } else { "past {number}" }
@@ -164,13 +170,8 @@ data Choice { number: Int, fest: Fest, section_number: Int, section: Section }
 
 fn Choice.label(self) -> Text { "{@number}/{@section_number}" }
 
-fn Choice.made(self) -> Made? {
-  made = try @fest.made
-  if made.pick % @fest.sections.size == @section_number { made } else { none }
-}
-
 fn Choice.status(self) -> Status? {
-  made = try @made()
+  made = try @section.made
   if made.withdrawn_on is none { made.status } else { none }
 }
 
@@ -209,9 +210,9 @@ fn Choice.reasons_against(self, movie: Movie, fests: [Fest], today: Int?) -> Lis
     }
   }
 
-  if @fest.made?.status == :rejected {
+  if @fest.sections.any(section => section.made?.status == :rejected) {
     reasons.push("turned_down")
-  } else if @made()?.withdrawn_on is some(on) {
+  } else if @section.made?.withdrawn_on is some(on) {
     reasons.push("withdrawn {date(on)}")
   } else if @fest.phase(today) is not :open and not @stands() {
     reasons.push("entries_closed")
@@ -333,8 +334,8 @@ fn submissions(fests: [Fest]) -> List<Submission> {
   all_choices(fests).reversed().filter_map(choice => Submission {
     festival: "{choice.number}",
     category: "{choice.section_number}",
-    status: try choice.made()?.status,
-    withdrawn_on: choice.made()?.withdrawn_on.map(on => date(on)),
+    status: try choice.section.made?.status,
+    withdrawn_on: choice.section.made?.withdrawn_on.map(on => date(on)),
   })
 }
 
@@ -421,19 +422,31 @@ fn with_valid_withdrawal(made: Made, today: Int) -> Made {
   if is_valid { made } else { Made { ..made, withdrawn_on: none } }
 }
 
+fn with_valid_entries(take fest: Fest, today: Int?) -> Fest {
+  var has_one_left = false
+  for edit section in fest.sections {
+    made = section.made.take() else continue
+    valid = with_valid_withdrawal(made, today else continue)
+    if valid.withdrawn_on is none {
+      if has_one_left { continue }
+      has_one_left = true
+    }
+
+    section.made = valid
+  }
+
+  fest
+}
+
 // A deadline or an entry without today is refused, as is a past showing or a withdrawal after it,
-// or the withdrawal of a rejected entry. Other tests cover those, so here they're dropped.
+// the withdrawal of a rejected entry, or a festival's second entry that isn't withdrawn. Other
+// tests cover those, so here they're dropped.
 fn compare(fests: [Fest], movie: Movie, today: Today? = none) {
-  now = today else return compare_valid(
-    fests.map(fest => Fest { ..fest, days_closed: none, made: none }),
-    movie,
-    none,
-  )
+  entered = fests.map(fest => with_valid_entries(fest, today))
+  now = today
+    else return compare_valid(entered.map(fest => Fest { ..fest, days_closed: none }), movie, none)
   compare_valid(
-    fests.map(fest => Fest {
-      ..fest,
-      made: fest.made.map(made => with_valid_withdrawal(made, now)),
-    }),
+    entered,
     Movie { ..movie, past: movie.past.filter(past => past.event.day <= now) },
     now,
   )
@@ -448,7 +461,7 @@ fn compare_valid(fests: [Fest], movie: Movie, today: Int?) {
   expect advice.unconfirmed.map(begun => begun.name)
     == List
       .filled_by(fests.size, at => at)
-      .filter(at => fests[at].has_screened(today) and fests[at].made?.status == :submitted)
+      .filter(at => fests[at].has_screened(today) and not fests[at].screened(today).has(:selected))
       .map(at => "{at}")
   expect advice.overdue
     == planned_showings(movie.plans).filter(plan => today is some(now) and plan.date < date(now))

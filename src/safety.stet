@@ -358,6 +358,26 @@ pub proof fn nothing_is_asked_of_a_withdrawn_entry(season: Season, film: Film, t
   }
 }
 
+// Nor does a withdrawal have to be struck from the record, to make room for the next entry.
+pub proof fn an_advised_entry_can_be_added_beside_withdrawn_ones(
+  season: Season,
+  film: Film,
+  fuller: Film,
+  made: Submission,
+  today: Date,
+) {
+  require fuller.entries == film.entries + [made], film == Film { ..fuller, entries: film.entries }
+  require made.withdrawn_on is none
+  require every earlier in film.entries {
+    if earlier.festival == made.festival { earlier.withdrawn_on is not none }
+  }
+
+  claim if season.advise_on(film, today) returns advice
+      and any entry in advice.actions.enter { is_for(made, entry) } {
+    season.advise_on(fuller, today) succeeds
+  }
+}
+
 pub proof fn a_withdrawn_category_is_barred_with_its_date(season: Season, film: Film, today: Date) {
   claim if season.advise_on(film, today) returns advice {
     every made in film.entries {
