@@ -1,5 +1,13 @@
 # Notes
 
+## Open questions
+The spec doesn't settle these. Each says what the program does until the owner decides.
+
+- **How do I say that a festival never showed the film, if two entries were standing as it began?**
+  Marking one rejected isn't enough, since the other still counts. Marking both is refused, since
+  only one can be without `withdrawn_on`. README.md says to delete the other, which loses its date,
+  though the rejection still rules out its category.
+
 ## Rules that must always hold
 1. A public screening counts in every region that contains its location, an unrestricted online
    posting counts everywhere, and a private showing counts nowhere.
@@ -20,7 +28,8 @@
 9. A festival that has shown a film uses up its premieres elsewhere, as any public showing does,
    whether or not I also list the showing. Withdrawing once it has begun gives none back. Unless it
    selected the film, I'm told that it's only taken to have shown it.
-10. I'm never told to keep, withdraw or enter a category that I've withdrawn from.
+10. I'm never told to keep, withdraw or enter a category that I've withdrawn from, whatever else I
+    enter there.
 
 ## Other rules
 Choosing entries:
@@ -42,8 +51,9 @@ Premieres:
   will be shown. So two festivals that overlap can each spoil the other.
 - A past showing counts whatever its date, even one after the festival. One that's a festival's own
   counts only as that festival's showing.
-- A begun festival has shown any film whose entry was standing as it began, even one that isn't
-  eligible. It doesn't use up the premieres that its own categories need.
+- A begun festival has shown a film if any of its entries there was standing as it began, even one
+  that isn't eligible, and even if another was rejected. It doesn't use up the premieres that its
+  own categories need.
 - Such a festival is blamed once for a category, after the film's own past showings. The area that's
   named is the first that's used up by the first of its audiences to use up any, as in "Clashes".
 
@@ -62,6 +72,8 @@ Ages:
 The file and the report:
 - Two places, jobs, festivals or categories of one festival can't have names that differ only in
   case, or in spaces at either end.
+- If a festival has rejected the film, that's the reason given even for a category that I withdrew
+  from, in place of the withdrawal's date.
 - "Keep" and "Enter" list festivals by their first day, and those on one day in the file's order.
 - If several chosen entries would explain a clash or a wait equally well, the one that was chosen
   first is named.

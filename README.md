@@ -50,7 +50,8 @@ can be left out.
 - A showing has a `name`, a `date` and an `audience`. An audience is `{"screening": "Bristol"}`,
   `"online"`, `{"online_in": ["UK"]}` or `"private"`.
 - An entry has a `festival`, a `category` and a `status`: `"submitted"`, `"selected"` or
-  `"rejected"`, and `withdrawn_on`?, a date. A film can have one at each festival.
+  `"rejected"`, and `withdrawn_on`?, a date. A film can have one in each category, and at each
+  festival at most one without `withdrawn_on`.
 - A deadline or an entry needs `today`. A deadline has to be before `first_day`, and a past showing
   or a withdrawal can't be after `today`. A rejected entry can't be withdrawn.
 - Dates are written `"2027-05-14"`, and running times `"4:30"` or `"1:04:30"`.
@@ -62,16 +63,17 @@ Set `today` each time, since no clock is read. Without it, no festival is ever c
 - A festival has *begun* from its first day on. It's *closed* after its deadline, or once begun.
   It's *over* after its last day, and is then no longer listed.
 - Submitted and selected entries are *standing*, until they're withdrawn. A festival is taken to
-  have shown any film whose entry was standing as it began, which uses up premieres at every other
+  have shown any film that had a standing entry as it began, which uses up premieres at every other
   festival. So **keep it in the file, with its entries, even when it's over.**
 - **When you withdraw an entry, give the date as `withdrawn_on`, and don't delete it.** Leave its
   `status` as it was. Its category is then a "no", and the festival's others are judged as if you
-  had no entry there. To enter one of those, replace the entry.
+  had no entry there. To enter one of those, **add the new entry and keep the withdrawn one.**
 - If you withdraw before the festival's first day, it uses up no premieres. From that day on, the
   film counts as shown there anyway.
 - Each festival that's taken to have shown the film is listed under `Bring up to date`, unless an
   entry that was standing as it began is selected. **To clear that line, mark the entry selected**
-  or, if the film was never shown, rejected with no `withdrawn_on`.
+  or, if the film was never shown, rejected with no `withdrawn_on`. Only one entry at a festival can
+  be rejected, so then delete any other that was standing as it began.
 - You needn't add a festival's own screening to `past_showings`. If you do, it changes nothing, so
   long as the festival is taken to have shown the film, and the showing has **the festival's exact
   name, one of its `audiences` as written, and a date from its first day to its last.** Any other
@@ -118,7 +120,7 @@ Proved, about the library's `Atlas`, `Season` and `Advice`:
   refused if a region in it isn't listed, or if regions contain each other in a circle.
 - **Dates and entries.** `advise_on` also refuses these, and nothing else: a deadline or an entry
   without `today`, a past showing or a withdrawal after `today`, an entry in a category that isn't
-  listed, and a second entry at one festival.
+  listed, a second entry in one category, and two at one festival that aren't withdrawn.
 - **Places.** An atlas has the listed places, the world and no others. A place is in itself, the
   world and whatever contains a region that it's listed within, and in nothing else. A screening
   counts in just those regions, an unrestricted posting everywhere, a restricted one in each area
@@ -148,11 +150,13 @@ Proved, about the library's `Atlas`, `Season` and `Advice`:
   standing entry that's kept. A new entry is never at a festival that has closed or rejected the
   film.
 - **Entries that you've withdrawn.** While one is in the file, it's never listed to keep, withdraw
-  or enter, and no showing waits for it. Its category is barred, with the date that you gave. If
-  that's before the festival's first day, the festival isn't taken to have shown the film.
-- **A festival that has shown the film** uses up the premieres of the areas where it was shown, for
-  every other festival. That holds even if you withdrew the entry on or after the first day. It's
-  listed to bring up to date exactly when no entry that was standing as it began is selected.
+  or enter, and no showing waits for it. Its category is barred, with the date that you gave, or as
+  turned down if the festival rejected another entry. Withdrawn entries never stop you adding one
+  that you're told to enter.
+- **A festival that has shown the film** is one that has begun, where an entry was standing as it
+  began, even if you withdrew it later. No other is taken to have. It uses up the premieres of the
+  areas where it was shown, for every other festival. It's listed to bring up to date exactly when
+  no entry that was standing as it began is selected.
 - **A festival's own showing** makes no difference to any of the advice, if you list it as a past
   showing. The rest of this list doesn't count it as one, except that it can't be after `today`.
 - **Waiting.** A planned showing that waits as advised spoils no recommended entry, and would spoil
@@ -166,10 +170,8 @@ Proved, about the library's `Atlas`, `Season` and `Advice`:
 Where the proofs stop:
 - They're about calls that return. That the program doesn't crash or hang is only tested.
 - They know only what's in the file. A vague screening is taken to be outside the area that you're
-  asked about, and two regions overlap only if a place is listed in both. Once you replace or delete
-  a withdrawn entry, you can be told to enter that category again.
-- They don't rule out a wrong "no" from counting too many festivals as having shown the film. It's
-  only tested that a festival isn't counted if it hasn't begun, wasn't entered or rejected the film.
+  asked about, and two regions overlap only if a place is listed in both. If you delete a withdrawn
+  entry, you can be told to enter that category again.
 - They cover the advice from `Season.advise_on` and `advise`. The modules beneath it take names on
   trust.
 

@@ -59,7 +59,7 @@ pub fn check_record(film: Film, festivals: [Festival], today: Date?) fails Progr
 
   for at, made in film.entries {
     check_listed(film.title, made, festivals)
-    if film.entries[..at].any(earlier => earlier.festival == made.festival) {
+    if film.entries[..at].any(earlier => conflict(earlier, made)) {
       fail :second_entry(film.title, made.festival)
     }
 
@@ -69,8 +69,15 @@ pub fn check_record(film: Film, festivals: [Festival], today: Date?) fails Progr
   }
 }
 
-// Its past showings and withdrawals are past, and its entries are in listed categories of different
-// festivals.
+// A withdrawn entry makes room for one in another category of its festival.
+fn conflict(one: Submission, other: Submission) -> Bool {
+  one.festival == other.festival
+    and (one.category == other.category
+      or (one.withdrawn_on is none and other.withdrawn_on is none))
+}
+
+// Its past showings and withdrawals are past, and its entries are in different listed categories.
+// At each festival, at most one isn't withdrawn.
 pub spec fn is_valid_record(film: Film, festivals: [Festival], today: Date?) -> Bool {
   date = today else return film.entries.is_empty()
   (every showing in film.past_showings { showing.date <= date })
@@ -79,7 +86,13 @@ pub spec fn is_valid_record(film: Film, festivals: [Festival], today: Date?) -> 
       if made.withdrawn_on is some(day) { day <= date }
     })
     and every j in 0..film.entries.size {
-      every i in 0..j { film.entries[i].festival != film.entries[j].festival }
+      every i in 0..j {
+        if film.entries[i].festival == film.entries[j].festival {
+          film.entries[i].category != film.entries[j].category
+            and (film.entries[i].withdrawn_on is not none
+              or film.entries[j].withdrawn_on is not none)
+        }
+      }
     }
 }
 

@@ -1,5 +1,5 @@
 import ./festivals { Category, Festival }
-import ./films { Maker, RunningTime }
+import ./films { Maker, RunningTime, Status }
 import ./samples { day, entered, festival_in, sample_atlas, sample_film, withdrawn }
 import ./showings { Audience, Showing }
 
@@ -409,4 +409,44 @@ test "a past showing is a festival's own only with its name, an audience as writ
   expect report.contains("{name} has used up the World premiere")
   expect (report == report_as_of("2027-05-17", festivals, unlisted))
     == (is_its_name and is_its_day and is_its_audience and has_shown)
+}
+
+fn london_with_two_categories() -> Festival {
+  Festival {
+    ..festival_in("London", "2027-05-14", "2027-05-16"),
+    categories: [Category { name: "Juniors" }, Category { name: "Open" }],
+  }
+}
+
+test "a rejection is the reason in every category, even one that was withdrawn from" {
+  entries = [
+    withdrawn(entered("London", :submitted, "Juniors"), "2027-02-01"),
+    entered("London", :rejected),
+  ]
+  report =
+    report_as_of("2027-03-01", [london_with_two_categories()], Film { ..sample_film(), entries })
+  expect lines_under("Categories", report) == [
+    "no   London / Juniors",
+    "       the festival turned it down",
+    "no   London / Open",
+    "       the festival turned it down",
+  ]
+}
+
+test "a festival with several entries is blamed once, and warned of unless one that stood is selected" {
+  festivals = [
+    london_with_two_categories(),
+    festival_in("Bristol", "2027-09-01", "2027-09-02", ["UK"]),
+  ]
+  (status, date, other_status, warnings) = each(
+    (Status.submitted, "2027-05-14", Status.submitted, 1),
+    (Status.submitted, "2027-05-14", Status.rejected, 1),
+    (Status.selected, "2027-05-13", Status.submitted, 1),
+    (Status.selected, "2027-05-14", Status.submitted, 0),
+    (Status.submitted, "2027-05-14", Status.selected, 0),
+  )
+  entries = [withdrawn(entered("London", status, "Juniors"), date), entered("London", other_status)]
+  report = report_as_of("2027-05-15", festivals, Film { ..sample_film(), entries })
+  expect report.count("London has used up the UK premiere") == 1
+  expect report.count("London has begun, and is taken to have shown the film") == warnings
 }

@@ -376,28 +376,52 @@ pub proof fn an_advised_entry_can_be_added_beside_withdrawn_ones(
       and any entry in advice.actions.enter { is_for(made, entry) } {
     season.advise_on(fuller, today) succeeds
   }
+
+  nothing_is_asked_of_a_withdrawn_entry(season, film, today)
+  if season.advise_on(film, today) returns advice
+      and any entry in advice.actions.enter { is_for(made, entry) } {
+    prove every entry in advice.actions.enter { advice.eligible.has(entry) }
+    prove any festival in season.festivals {
+      festival.name == made.festival
+        and any category in festival.categories { category.name == made.category }
+    }
+
+    prove every earlier in film.entries {
+      earlier.festival != made.festival or earlier.category != made.category
+    }
+
+    prove is_valid_record(fuller, season.festivals, today)
+  }
 }
 
+// Unless the festival rejected the film in another category, which is then the reason in all.
 pub proof fn a_withdrawn_category_is_barred_with_its_date(season: Season, film: Film, today: Date) {
   claim if season.advise_on(film, today) returns advice {
     every made in film.entries {
       every verdict in advice.verdicts {
         if made.withdrawn_on is some(date) and is_for(made, verdict.entry) {
-          verdict.barrier == :withdrawn(date)
+          if any other in film.entries {
+            other.festival == made.festival and other.status == :rejected
+          } {
+            verdict.barrier == :turned_down
+          } else {
+            verdict.barrier == :withdrawn(date)
+          }
         }
       }
     }
   }
 }
 
-pub proof fn no_festival_shows_a_film_withdrawn_in_time(season: Season, film: Film, today: Date) {
+pub proof fn a_festival_shows_only_a_film_that_it_had_as_it_began(
+  season: Season,
+  film: Film,
+  today: Date,
+) {
   claim if season.advise_on(film, today) returns advice {
-    every made in film.entries {
-      every festival in advice.shown_by {
-        if made.festival == festival.name and made.withdrawn_on is some(date) {
-          festival.first_day <= date
-        }
-      }
+    every festival in advice.shown_by {
+      festival.first_day <= today
+        and any made in film.entries { was_live_as_it_began(made, festival) }
     }
   }
 }

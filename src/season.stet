@@ -133,7 +133,9 @@ pub fn Season.advise_on(self, film: Film, today: Date?) -> Advice fails NameErro
 
   claim if succeeds { result.eligible == eligible_entries(result.verdicts) }
   claim if succeeds {
-    every entry in result.eligible { @festivals.has(entry.festival) }
+    every entry in result.eligible {
+      @festivals.has(entry.festival) and entry.festival.categories.has(entry.category)
+    }
   }
 
   // They stay in order of preference, which the recommendation goes by.

@@ -89,3 +89,15 @@ assert lines_under("Keep") == [
 ]
 assert len(lines_under("Withdraw")) == count - 2 * countries
 assert "Enter:" not in report and "has used up" not in report
+
+# Those festivals' other categories are entered as well, though the film isn't eligible for them.
+film["entries"] += [
+    {"festival": f"Festival {n}", "category": "Teens", "status": "submitted"} for n in range(countries)
+]
+report = advise()
+
+assert len(lines_under("Bring up to date")) == (today + 1) + 1
+assert report.count(f"it was withdrawn on {day(-1)}\n") == countries - today
+for n in range(today + 1, countries):
+    assert f"  Festival {n} / Teens, which the film isn't eligible for" in lines_under("Withdraw")
+    assert f"  Festival {n} on {day(n)} would spoil" in lines_under("Clashes")
