@@ -54,8 +54,12 @@ fn leads_to(places: [Place], place: Str, region: Str, steps_left: Int) -> Bool {
 test "of all the ways to nest three places, just the circles are refused" {
   names: List<Text> = ["A", "B", "C"]
   places = names.map(name => Place { name, within: names.filter(_ => each(false, true)) })
-  if names.any(name => leads_to(places, name, name, names.size)) {
-    expect Atlas(places) fails :circular(_)
+  circle = names.filter(name => leads_to(places, name, name, names.size))
+
+  // The first place that's in a circle, or within one, is blamed.
+  if names.first_where(name => circle.any(region => leads_to(places, name, region, names.size)))
+      is some(first) {
+    expect Atlas(places) fails :circular(blamed) and blamed == first
     return
   }
 
