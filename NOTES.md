@@ -74,6 +74,8 @@ The file and the report:
   case, or in spaces at either end.
 - If a festival has rejected the film, that's the reason given even for a category that I withdrew
   from, in place of the withdrawal's date.
+- If regions contain each other in a circle, the place that's named is the first in the file that's
+  in a circle or within one.
 - "Keep" and "Enter" list festivals by their first day, and those on one day in the file's order.
 - If several chosen entries would explain a clash or a wait equally well, the one that was chosen
   first is named.

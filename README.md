@@ -193,10 +193,12 @@ Only tested:
   there and moved to today.
 - The command and its report: the wording, the order of the lines, and that they match the advice.
 - That another project can add the library, that a program from before `advise_on` still works, and
-  that a long list of places doesn't slow the advice.
+  that 200,000 towns, in any order, take a few seconds at most.
 
 The advice is also compared with a slow model on generated seasons.
 
 The recommendation follows your order, and needn't be the largest possible set. A film takes under
 a second against 2,000 festivals in 2,000 towns, even with an entry at each. If they all want the
-same premiere, listing the clashes takes up to about 2 seconds and over 1 GB of memory.
+same premiere, listing the clashes takes up to about 2 seconds and over 1 GB of memory. A list
+of 200,000 towns and their counties adds about half a second and 200 MB. Nesting costs far more: a
+chain of 500 regions, each within the next, takes a second, and one of 1,000 takes over ten.

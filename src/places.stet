@@ -1,6 +1,7 @@
 // Places, and the regions that contain them. A region is just a place with others inside it.
 // Regions may overlap: Belfast is in both the UK and the island of Ireland.
 
+import graph { Graph }
 import json { Json }
 import unicode
 
@@ -62,22 +63,41 @@ pub fn Atlas.new(places: [Place]) -> Atlas fails AtlasError {
   just_the_world: Map<Text, Set<Text>> = Map.of_pairs([(world, Set.of([world]))])
   var atlas = Atlas { regions_of: just_the_world, overlapping: just_the_world }
 
-  var waiting = copy places
-  while waiting.first() is some(first) {
-    invariant every place in places { waiting.has(place) or atlas.records(place) }
-    invariant every place in waiting { places.has(place) }
+  order = outermost_first(places)
+  for done, at in order {
+    invariant every earlier in order[..done] { atlas.records(places[earlier]) }
     invariant every name: Text {
       if atlas.has(name) {
         name == world or any place in places { place.name == name }
       }
     }
 
-    ready = waiting.find_where(place => place.within.all(region => atlas.has(region)))
-      else fail AtlasError.circular(first.name)
-    atlas.add(waiting.remove(ready))
+    atlas.add(places[at])
   }
 
   atlas
+}
+
+// The places' positions, with each region before the places within it. If there's no such order,
+// the first place that's in a circle, or within one, is blamed.
+fn outermost_first(places: [Place]) -> List<u32> {
+  claim if succeeds {
+    every at in 0..places.size { result.has(u32(at)) }
+  }
+
+  var positions = Map<Text, Int>()
+  for at, place in places { positions[place.name] = at }
+  within = Graph.of(places, (edges, place) => {
+    for region in place.within {
+      if region != world { edges.add(positions[region]) }
+    }
+  })
+
+  within.reverse_toposort() catch _ {
+    is_in_circle = within.cycles().map(circle => circle is not none)
+    first = within.ancestors(is_in_circle).find(true) else panic("there's a circle")
+    fail AtlasError.circular(places[first].name)
+  }
 }
 
 // Names that differ only in case are refused too, since they'd split one place into two.
