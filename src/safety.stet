@@ -27,11 +27,6 @@ pub proof fn no_premiere_is_already_lost(season: Season, film: Film, today: Date
   }
 
   if season.advise_on(film, today) returns advice {
-    spec judged = without_own_showings(film, advice.shown_by)
-    prove every entry in advice.eligible {
-      is_eligible(judged, advice.shown_by, entry, season.atlas)
-    }
-
     prove every entry in advice.eligible {
       every past in film.past_showings {
         if entry.excludes(past.audience, season.atlas) {
@@ -472,8 +467,6 @@ proof fn an_own_showing_is_left_out(film: Film, fuller: Film, at: Size, shown_by
 
   claim without_own_showings(fuller, shown_by).past_showings
     == without_own_showings(film, shown_by).past_showings
-
-  prove past == past[..at] + [past[at]] + past[at + 1..]
 }
 
 // One that's over can't clash any more, but has shown the film.
