@@ -68,8 +68,8 @@ Set `today` each time, since no clock is read. Without it, no festival is ever c
 - **When you withdraw an entry, give the date as `withdrawn_on`, and don't delete it.** Leave its
   `status` as it was. Its category is then a "no", and the festival's others are judged as if you
   had no entry there. To enter one of those, **add the new entry and keep the withdrawn one.**
-- If you withdraw before the festival's first day, it uses up no premieres. From that day on, the
-  film counts as shown there anyway.
+- An entry that's withdrawn before the festival's first day uses up no premieres. From that day on,
+  the film counts as shown there anyway.
 - Each festival that's taken to have shown the film is listed under `Bring up to date`, unless an
   entry that was standing as it began is selected. **To clear that line, mark the entry selected**
   or, if the film was never shown, rejected with no `withdrawn_on`. Only one entry at a festival can
@@ -107,9 +107,9 @@ types, and examples/mid_season.stet is a whole program. The library reads no fil
   has the kept entries and the new ones together.
 - Ask `verdict.is_eligible()`. A closed festival, a rejection or a withdrawal is the verdict's
   `barrier`, and isn't among its `refusals`.
-- A `Submission` with a `withdrawn_on` gets the barrier `:withdrawn(date)`, or fails with
-  `:not_yet_withdrawn` if that's after today. An older program that matches on every `Barrier` or
-  every `ProgressError` has to add that case.
+- A `Submission` with a `withdrawn_on` gets the barrier `:withdrawn(date)`, unless its festival
+  rejected the film. It fails with `:not_yet_withdrawn` if that's after today. An older program that
+  matches on every `Barrier` or every `ProgressError` has to add that case.
 - `advise(film)` is the same with no date, as in examples/what_if.stet. It fails only for a wrong
   name, and panics if it's given a deadline or an entry.
 
@@ -157,8 +157,8 @@ Proved, about the library's `Atlas`, `Season` and `Advice`:
   began, even if you withdrew it later. No other is taken to have. It uses up the premieres of the
   areas where it was shown, for every other festival. It's listed to bring up to date exactly when
   no entry that was standing as it began is selected.
-- **A festival's own showing** makes no difference to any of the advice, if you list it as a past
-  showing. The rest of this list doesn't count it as one, except that it can't be after `today`.
+- **A festival's own showing** makes no difference to any of the advice, if you list it among the
+  past ones. It still can't be after `today`. Elsewhere in this list, a past showing is any other.
 - **Waiting.** A planned showing that waits as advised spoils no recommended entry, and would spoil
   one on each day that it's told to wait. The entry that it waits for is a recommended one.
 - **Vague places.** A more exact place is asked for exactly when a screening's place is partly, and

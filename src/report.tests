@@ -433,7 +433,7 @@ test "a rejection is the reason in every category, even one that was withdrawn f
   ]
 }
 
-test "a festival with several entries is blamed once, and warned of unless one that stood is selected" {
+test "several entries get a festival blamed once, and warned of unless one that stood is selected" {
   festivals = [
     london_with_two_categories(),
     festival_in("Bristol", "2027-09-01", "2027-09-02", ["UK"]),

@@ -140,6 +140,18 @@ pub proof fn listing_a_festivals_own_showing_changes_nothing(
   }
 }
 
+// Every other past showing still counts. advise_on's claims rely on that.
+pub proof fn only_a_festivals_own_showing_is_left_out(film: Film, shown_by: [Festival]) {
+  spec judged = without_own_showings(film, shown_by)
+
+  claim film == Film { ..judged, past_showings: film.past_showings }
+  claim every past: Showing {
+    judged.past_showings.has(past)
+      == (film.past_showings.has(past)
+        and every festival in shown_by { not is_own(past, festival) })
+  }
+}
+
 // Taking a film to have been shown costs it premieres, so that's never a silent guess.
 pub proof fn no_showing_is_guessed_without_a_warning(season: Season, film: Film, today: Date) {
   claim if season.advise_on(film, today) returns advice {
@@ -408,15 +420,16 @@ pub proof fn a_withdrawn_category_is_barred_with_its_date(season: Season, film: 
   }
 }
 
-pub proof fn a_festival_shows_only_a_film_that_it_had_as_it_began(
+pub proof fn a_festival_shows_just_the_films_that_it_had_as_it_began(
   season: Season,
   film: Film,
   today: Date,
 ) {
   claim if season.advise_on(film, today) returns advice {
-    every festival in advice.shown_by {
-      festival.first_day <= today
-        and any made in film.entries { was_live_as_it_began(made, festival) }
+    every festival in season.festivals {
+      advice.shown_by.has(festival)
+        == (festival.first_day <= today
+          and any made in film.entries { was_live_as_it_began(made, festival) })
     }
   }
 }
