@@ -43,7 +43,7 @@ can be left out.
   geography, and won't warn you. Leeds isn't in England unless the file says so.
 - A category has a `name`, and any of these. Limits include their own value.
   - `min_time`, `max_time`, `min_age` and `max_age`
-  - `age_of`: `"every_maker"` (the default) or `"oldest_maker"`
+  - `age_of`, which says whose age counts: `"every_maker"` (the default) or `"oldest_maker"`
   - `adults_may_do`: `"anything"` (the default), `{"only": [jobs]}` or `{"anything_except": [jobs]}`
   - `premiere_in`, which adds to the festival's own
 - `premiere_in` lists the areas where the film must never have been shown publicly.
@@ -82,7 +82,8 @@ Set `today` each time, since no clock is read. Without it, no festival is ever c
   standing entry.
 - A festival may excuse a film from its rules. So one with a standing entry is under `Clashes` and
   `Give a more exact place` even if the film is eligible for nothing there.
-- Selected entries are chosen first, then submitted ones, then new ones.
+- The *order of choosing* is selected entries, then submitted ones, then new ones, each in the
+  file's order. One that comes earlier wins, even if it costs two later ones.
 - When a planned showing has happened, move it to `past_showings`. One that's dated before `today`
   is taken not to have happened, and to be planned for `today`.
 
