@@ -12,6 +12,7 @@ import ./src/doubts
 import ./src/eligibility
 import ./src/festivals
 import ./src/films
+import ./src/names
 import ./src/places
 import ./src/progress
 import ./src/recommendation
@@ -28,7 +29,7 @@ pub type Regions = showings.Regions
 
 // The festivals and their rules.
 pub type Season = season.Season
-pub type NameError = season.NameError
+pub type NameError = names.NameError
 pub type ProgressError = progress.ProgressError
 pub type Festival = festivals.Festival
 pub type Audiences = festivals.Audiences

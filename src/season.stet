@@ -1,39 +1,21 @@
 // The library's front door. Build a Season from the festivals' rules, and ask it about each film.
-//
-// A misspelled place would count nowhere, and a misspelled job would slip past a ban. So names are
-// checked here, and the other modules take them on trust.
 
 import time { Date }
-import unicode
 import ./actions { Actions, by_priority, find_actions }
 import ./clashes { FestivalRisk, ShowingRisk, festival_risk, showing_risk }
 import ./doubts { Doubt, find_doubts }
 import ./eligibility { Refusal, is_eligible, refusals }
-import ./festivals { Category, Entry, Festival }
+import ./festivals { Entry, Festival }
 import ./films { Film }
+import ./names { NameError, are_distinct, check_distinct, check_festival, check_film }
+import ./names { is_valid_festival, is_valid_film }
 import ./places { Atlas }
 import ./progress { Barrier, ProgressError, are_valid_deadlines, barrier, check_deadlines }
 import ./progress { check_record, has_shown, has_standing_entry, is_over, is_overdue }
 import ./progress { is_unconfirmed, is_valid_record, rescheduled, without_own_showings }
 import ./recommendation { Recommendation, are_compatible, recommend }
-import ./showings { Audience, Showing }
+import ./showings { Showing }
 import ./waiting { Timing, timing }
-
-// `owner` is the festival or the film that has the mistake.
-pub type NameError =
-  | unknown_place(owner: Text, place: Text)
-  | unknown_job(owner: Text, job: Text)
-  | repeated(kind: Text, name: Text)
-
-NameError is Shown {
-  fn text(self) -> Text {
-    match self {
-      :unknown_place(owner, place) => "{owner}: \"{place}\" isn't in the list of places"
-      :unknown_job(owner, job) => "{owner}: \"{job}\" isn't in the list of jobs"
-      :repeated(kind, name) => "there's already a {kind} called \"{name}\""
-    }
-  }
-}
 
 pub type Season {
   pub readonly atlas: Atlas,
@@ -74,10 +56,8 @@ pub fn Season.new(
 
   check_distinct("job", jobs)
   check_distinct("festival", festivals.map(festival => festival.name))
-  var season = Season { atlas, jobs, festivals: [] }
-  for festival in festivals { season.check_festival(festival) }
-  season.festivals = festivals
-  season
+  for festival in festivals { check_festival(festival, atlas, jobs) }
+  Season { atlas, jobs, festivals }
 }
 
 // A barrier isn't a case of Refusal, since a new case would break programs that match on those.
@@ -212,7 +192,7 @@ pub fn Season.advise_on(self, film: Film, today: Date?) -> Advice fails NameErro
     result.overdue == film.planned_showings.filter(showing => is_overdue(showing, today))
   }
 
-  @check_film(film)
+  check_film(film, @atlas, @jobs)
   check_deadlines(@festivals, today)
   check_record(film, @festivals, today)
   planned = film.planned_showings.map(showing => rescheduled(showing, today))
@@ -306,99 +286,4 @@ pub fn Season.entries(self) -> List<Entry> {
   }
 
   @festivals.flat_map(festival => festival.entries())
-}
-
-// No two of the names are the same, even if case is ignored.
-spec fn are_distinct(names: [Text]) -> Bool {
-  every j in 0..names.size {
-    every i in 0..j { unicode.name_key(names[i]) != unicode.name_key(names[j]) }
-  }
-}
-
-// Its categories have different names, and every place and job that it mentions is listed.
-spec fn is_valid_festival(festival: Festival, atlas: Atlas, jobs: [Text]) -> Bool {
-  are_distinct(festival.categories.map(category => category.name))
-    and (every area in festival.premiere_in { atlas.has(area) })
-    and (every audience in festival.audiences { is_valid_audience(audience, atlas) })
-    and every category in festival.categories { is_valid_category(category, atlas, jobs) }
-}
-
-spec fn is_valid_category(category: Category, atlas: Atlas, jobs: [Text]) -> Bool {
-  (every area in category.premiere_in { atlas.has(area) }) and match category.adults_may_do {
-    :anything => true
-    :only(named) | :anything_except(named) => every job in named { jobs.has(job) }
-  }
-}
-
-// Every place and job that it mentions is listed.
-spec fn is_valid_film(film: Film, atlas: Atlas, jobs: [Text]) -> Bool {
-  (every job in film.adult_jobs { jobs.has(job) })
-    and (every showing in film.past_showings { is_valid_audience(showing.audience, atlas) })
-    and every showing in film.planned_showings { is_valid_audience(showing.audience, atlas) }
-}
-
-spec fn is_valid_audience(audience: Audience, atlas: Atlas) -> Bool {
-  match audience {
-    :screening(place) => atlas.has(place)
-    :online_in(regions) => every region in regions { atlas.has(region) }
-    :online | :private => true
-  }
-}
-
-fn check_distinct(kind: Str, names: [Text]) {
-  claim succeeds == are_distinct(names)
-
-  var keys = Set<Text>()
-  for name in names {
-    if not keys.add(unicode.name_key(name)) { fail NameError.repeated(kind, name) }
-  }
-}
-
-fn Season.check_festival(self, festival: Festival) {
-  claim succeeds == is_valid_festival(festival, @atlas, @jobs)
-
-  check_distinct("category of {festival.name}", festival.categories.map(category => category.name))
-  @check_places(festival.name, festival.premiere_in)
-  for audience in festival.audiences { @check_audience(festival.name, audience) }
-  for category in festival.categories { @check_category(festival.name, category) }
-}
-
-fn Season.check_category(self, owner: Str, category: Category) {
-  claim succeeds == is_valid_category(category, @atlas, @jobs)
-
-  @check_places(owner, category.premiere_in)
-  match category.adults_may_do {
-    :anything => {}
-    :only(jobs) | :anything_except(jobs) => @check_jobs(owner, jobs)
-  }
-}
-
-fn Season.check_film(self, film: Film) {
-  claim succeeds == is_valid_film(film, @atlas, @jobs)
-
-  @check_jobs(film.title, film.adult_jobs)
-  for showing in film.past_showings { @check_audience(film.title, showing.audience) }
-  for showing in film.planned_showings { @check_audience(film.title, showing.audience) }
-}
-
-fn Season.check_audience(self, owner: Str, audience: Audience) {
-  claim succeeds == is_valid_audience(audience, @atlas)
-
-  match audience {
-    :screening(place) => @check_places(owner, [place])
-    :online_in(regions) => @check_places(owner, regions)
-    :online | :private => {}
-  }
-}
-
-fn Season.check_places(self, owner: Str, names: [Text]) {
-  for name in names {
-    if not @atlas.has(name) { fail NameError.unknown_place(owner, name) }
-  }
-}
-
-fn Season.check_jobs(self, owner: Str, names: [Text]) {
-  for name in names {
-    if not @jobs.has(name) { fail NameError.unknown_job(owner, name) }
-  }
 }
