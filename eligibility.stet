@@ -7,6 +7,7 @@
 pub module
 
 import ./src/actions
+import ./src/advice
 import ./src/clashes
 import ./src/doubts
 import ./src/eligibility
@@ -18,6 +19,7 @@ import ./src/progress
 import ./src/recommendation
 import ./src/season
 import ./src/showings
+import ./src/verdicts
 import ./src/waiting
 
 // Where a film can be seen.
@@ -49,9 +51,9 @@ pub type Status = films.Status
 pub type Showing = showings.Showing
 
 // The advice.
-pub type Advice = season.Advice
+pub type Advice = advice.Advice
 pub type Entry = festivals.Entry
-pub type Verdict = season.Verdict
+pub type Verdict = verdicts.Verdict
 pub type Refusal = eligibility.Refusal
 pub type Barrier = progress.Barrier
 pub type ShowingRisk = clashes.ShowingRisk

@@ -8,8 +8,9 @@ import ./festivals { AdultHelp, Age, Category, Entry, Festival }
 import ./films { Film, Maker, RunningTime, Status, Submission }
 import ./recommendation { LeftOut }
 import ./samples { day, sample_atlas }
-import ./season { Advice, Season, Verdict }
+import ./season { Season }
 import ./showings { Audience, Showing }
+import ./verdicts { Verdict }
 
 // Dublin isn't in the atlas. It's here so that Ireland isn't wholly inside the UK.
 type Town = bristol | london | belfast | dublin | chicago

@@ -3,6 +3,7 @@
 import printf
 import time { Date }
 import ./actions { Actions, Kept, Withdrawal }
+import ./advice { Advice }
 import ./clashes { Loss }
 import ./club { Club }
 import ./doubts { Doubt }
@@ -12,8 +13,9 @@ import ./films { Film }
 import ./places { Atlas }
 import ./progress { Barrier, check_deadlines }
 import ./recommendation { LeftOut }
-import ./season { Advice, Season, Verdict }
+import ./season { Season }
 import ./showings { Showing }
+import ./verdicts { Verdict }
 import ./waiting { Timing }
 
 pub fn for_club(club: Club) -> Text {

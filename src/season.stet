@@ -1,21 +1,22 @@
 // The library's front door. Build a Season from the festivals' rules, and ask it about each film.
 
 import time { Date }
-import ./actions { Actions, by_priority, find_actions }
-import ./clashes { FestivalRisk, ShowingRisk, festival_risk, showing_risk }
-import ./doubts { Doubt, find_doubts }
-import ./eligibility { Refusal, is_eligible, refusals }
+import ./actions { by_priority, find_actions }
+import ./advice { Advice }
+import ./clashes { festival_risk, showing_risk }
+import ./doubts { find_doubts }
+import ./eligibility { is_eligible, refusals }
 import ./festivals { Entry, Festival }
 import ./films { Film }
 import ./names { NameError, are_distinct, check_distinct, check_festival, check_film }
 import ./names { is_valid_festival, is_valid_film }
 import ./places { Atlas }
-import ./progress { Barrier, ProgressError, are_valid_deadlines, barrier, check_deadlines }
+import ./progress { ProgressError, are_valid_deadlines, barrier, check_deadlines }
 import ./progress { check_record, has_shown, has_standing_entry, is_over, is_overdue }
 import ./progress { is_unconfirmed, is_valid_record, rescheduled, without_own_showings }
-import ./recommendation { Recommendation, are_compatible, recommend }
-import ./showings { Showing }
-import ./waiting { Timing, timing }
+import ./recommendation { are_compatible, recommend }
+import ./verdicts { eligible_entries, judge }
+import ./waiting { timing }
 
 pub type Season {
   pub readonly atlas: Atlas,
@@ -58,25 +59,6 @@ pub fn Season.new(
   check_distinct("festival", festivals.map(festival => festival.name))
   for festival in festivals { check_festival(festival, atlas, jobs) }
   Season { atlas, jobs, festivals }
-}
-
-// A barrier isn't a case of Refusal, since a new case would break programs that match on those.
-pub data Verdict { entry: Entry, refusals: List<Refusal>, barrier: Barrier? = none }
-
-pub fn Verdict.is_eligible(self) -> Bool { @refusals.is_empty() and @barrier is none }
-
-pub data Advice {
-  verdicts: List<Verdict>,  // for every category of a festival that isn't over
-  eligible: List<Entry>,  // those with no refusals and no barrier
-  showing_risks: List<ShowingRisk>,  // the eligible entries that each planned showing would spoil
-  festival_risks: List<FestivalRisk>,  // the same, for each festival that may yet show the film
-  recommendation: Recommendation,  // standing entries and new ones alike
-  timings: List<Timing>,  // when each planned showing is safe for the recommended entries
-  doubts: List<Doubt>,  // screenings that need a more exact place
-  actions: Actions = Actions {},  // what to withdraw, keep and enter, so as to follow it
-  shown_by: List<Festival> = [],  // the festivals that are taken to have shown the film
-  unconfirmed: List<Festival> = [],  // those of them that aren't known to have selected it
-  overdue: List<Showing> = [],  // planned showings whose day has gone by, with their old dates
 }
 
 // Advice that goes by no date, and so panics if it's given a deadline or an entry. It can't fail
@@ -216,39 +198,6 @@ pub fn Season.advise_on(self, film: Film, today: Date?) -> Advice fails NameErro
     unconfirmed: @festivals.filter(festival => is_unconfirmed(festival, film, today)),
     overdue: film.planned_showings.filter(showing => is_overdue(showing, today)),
   }
-}
-
-fn judge(
-  film: Film,
-  shown_by: [Festival],
-  entries: [Entry],
-  today: Date?,
-  atlas: Atlas,
-) -> List<Verdict> {
-  claim result.map(verdict => verdict.entry) == entries
-  claim every verdict in result {
-    verdict.refusals == refusals(film, shown_by, verdict.entry, atlas)
-  }
-
-  claim every verdict in result { verdict.barrier == barrier(film, verdict.entry, today) }
-  claim result.filter(verdict => verdict.is_eligible()).map(verdict => verdict.entry)
-    == entries.filter(
-      entry => is_eligible(film, shown_by, entry, atlas) and barrier(film, entry, today) is none
-    )
-
-  entries.map(entry => Verdict {
-    entry,
-    refusals: refusals(film, shown_by, entry, atlas),
-    barrier: barrier(film, entry, today),
-  })
-}
-
-fn eligible_entries(verdicts: [Verdict]) -> List<Entry> {
-  claim every entry: Entry {
-    result.has(entry) == verdicts.any(verdict => verdict.entry == entry and verdict.is_eligible())
-  }
-
-  verdicts.filter(verdict => verdict.is_eligible()).map(verdict => verdict.entry)
 }
 
 // The festivals that may yet show the film: those that it could enter, and those where its entry is
