@@ -14,6 +14,7 @@ import ./progress { barrier, is_standing, is_valid_record, without_own_showings 
 import ./recommendation { recommend, rival_in }
 import ./season { Season }
 import ./showings { Audience, Showing }
+import ./verdicts { eligible_entries }
 
 // The one exception is a showing by the entry's own festival.
 pub proof fn no_premiere_is_already_lost(season: Season, film: Film, today: Date?) {
@@ -26,6 +27,7 @@ pub proof fn no_premiere_is_already_lost(season: Season, film: Film, today: Date
     }
   }
 
+  eligible_entries_are_listed_and_judged(season, film, today)
   if season.advise_on(film, today) returns advice {
     prove every entry in advice.eligible {
       every past in film.past_showings {
@@ -122,6 +124,8 @@ pub proof fn listing_a_festivals_own_showing_changes_nothing(
     fuller_advice == advice
   }
 
+  eligible_entries_are_listed_and_judged(season, film, today)
+  eligible_entries_are_listed_and_judged(season, fuller, today)
   if season.advise_on(film, today) returns advice
       and season.advise_on(fuller, today) returns fuller_advice
       and any festival in advice.shown_by { is_own(past[at], festival) } {
@@ -275,6 +279,7 @@ pub proof fn no_entry_is_given_up_for_a_new_one(season: Season, film: Film, toda
     }
   }
 
+  eligible_entries_are_listed_and_judged(season, film, today)
   if season.advise_on(film, today) returns advice {
     prove every entry in advice.eligible { season.entries().has(entry) }
     prove every one in advice.eligible {
@@ -288,6 +293,7 @@ pub proof fn no_entry_is_given_up_for_a_new_one(season: Season, film: Film, toda
     }
 
     standing_entries_come_first(film, advice.eligible, season.atlas)
+    a_standing_entry_is_chosen_or_left_out(film, advice.eligible, season.atlas)
     prove every withdrawal in advice.actions.withdraw {
       is_standing(film, withdrawal.entry)
         and not advice.recommendation.entries.has(withdrawal.entry)
@@ -384,6 +390,7 @@ pub proof fn an_advised_entry_can_be_added_beside_withdrawn_ones(
     season.advise_on(fuller, today) succeeds
   }
 
+  eligible_entries_are_listed_and_judged(season, film, today)
   nothing_is_asked_of_a_withdrawn_entry(season, film, today)
   if season.advise_on(film, today) returns advice
       and any entry in advice.actions.enter { is_for(made, entry) } {
@@ -453,6 +460,26 @@ pub proof fn an_eligible_film_is_entered(season: Season, film: Film, today: Date
     if advice.recommendation.entries.first() is some(entry) {
       advice.eligible.has(entry)
         and any verdict in advice.verdicts { verdict.entry == entry and verdict.is_eligible() }
+    }
+  }
+}
+
+// What advise_on's exact claim about `eligible` means for each entry, as other proofs need it.
+proof fn eligible_entries_are_listed_and_judged(season: Season, film: Film, today: Date?) {
+  claim if season.advise_on(film, today) returns advice {
+    advice.eligible == eligible_entries(advice.verdicts)
+  }
+
+  claim if season.advise_on(film, today) returns advice {
+    every entry in advice.eligible {
+      season.festivals.has(entry.festival) and entry.festival.categories.has(entry.category)
+    }
+  }
+
+  claim if season.advise_on(film, today) returns advice {
+    every entry in advice.eligible {
+      is_eligible(without_own_showings(film, advice.shown_by), advice.shown_by, entry, season.atlas)
+        and advice.verdicts.map(verdict => verdict.entry).has(entry)
     }
   }
 }
@@ -531,6 +558,26 @@ proof fn standing_entries_come_first(film: Film, eligible: [Entry], atlas: Atlas
       }
     }
   }
+}
+
+proof fn a_standing_entry_is_chosen_or_left_out(film: Film, eligible: [Entry], atlas: Atlas) {
+  require every one in eligible {
+    every other in eligible {
+      if one.is_at(other.festival) and is_standing(film, one) and is_standing(film, other) {
+        one == other
+      }
+    }
+  }
+
+  claim if recommend(by_priority(film, eligible), atlas) returns choice {
+    every entry in eligible {
+      if is_standing(film, entry) and not choice.entries.has(entry) {
+        any left in choice.left_out { left.entry == entry }
+      }
+    }
+  }
+
+  standing_entries_come_first(film, eligible, atlas)
 }
 
 // The teacher made this entry, and it hasn't been rejected or withdrawn.

@@ -71,15 +71,28 @@ pub fn Season.advise(self, film: Film) -> Advice fails NameError {
 }
 
 // Advice for the season as it stands today.
+//
+// Each claim here is a promise: when the call fails, and then just what each field of the advice
+// holds. What follows from them, and the steps that it takes to prove that, are in safety.stet.
 pub fn Season.advise_on(self, film: Film, today: Date?) -> Advice fails NameError | ProgressError {
   spec as_judged =
     without_own_showings(film, @festivals.filter(festival => has_shown(festival, film, today)))
 
+  // Only a mistake in a name, a date or an entry is refused.
   claim succeeds
     == (is_valid_film(film, @atlas, @jobs)
       and are_valid_deadlines(@festivals, today)
       and is_valid_record(film, @festivals, today))
   claim if fails NameError(_) { not is_valid_film(film, @atlas, @jobs) }
+
+  // What has happened so far.
+  claim if succeeds {
+    result.shown_by == @festivals.filter(festival => has_shown(festival, film, today))
+      and result.unconfirmed == @festivals.filter(festival => is_unconfirmed(festival, film, today))
+      and result.overdue == film.planned_showings.filter(showing => is_overdue(showing, today))
+  }
+
+  // Each category has a verdict, with all of its reasons, unless its festival is over.
   claim if succeeds {
     result.verdicts.map(verdict => verdict.entry)
       == @entries().filter(entry => not is_over(entry.festival, today))
@@ -93,14 +106,7 @@ pub fn Season.advise_on(self, film: Film, today: Date?) -> Advice fails NameErro
     }
   }
 
-  claim if succeeds { result.eligible == eligible_entries(result.verdicts) }
-  claim if succeeds {
-    every entry in result.eligible {
-      @festivals.has(entry.festival) and entry.festival.categories.has(entry.category)
-    }
-  }
-
-  // They stay in order of preference, which the recommendation goes by.
+  // The eligible entries stay in order of preference, which the recommendation goes by.
   claim if succeeds {
     result.eligible == @entries()
       .filter(entry => not is_over(entry.festival, today))
@@ -110,7 +116,13 @@ pub fn Season.advise_on(self, film: Film, today: Date?) -> Advice fails NameErro
       )
   }
 
-  // Every festival that may yet show the film is tested, and nobody is warned off by any other.
+  // Each planned showing is tested against them, as is each festival that may yet show the film.
+  claim if succeeds {
+    result.showing_risks == film.planned_showings.map(
+      showing => showing_risk(rescheduled(showing, today), result.eligible, @atlas)
+    )
+  }
+
   claim if succeeds {
     result.festival_risks.map(risk => risk.festival)
       == @festivals.filter(festival => is_in_play(festival, film, result.eligible, today))
@@ -123,39 +135,6 @@ pub fn Season.advise_on(self, film: Film, today: Date?) -> Advice fails NameErro
   }
 
   claim if succeeds {
-    result.showing_risks == film.planned_showings.map(
-      showing => showing_risk(rescheduled(showing, today), result.eligible, @atlas)
-    )
-  }
-
-  claim if succeeds {
-    result.recommendation == recommend(by_priority(film, result.eligible), @atlas)
-  }
-
-  claim if succeeds {
-    every entry in result.eligible {
-      is_eligible(as_judged, result.shown_by, entry, @atlas)
-        and result.verdicts.map(verdict => verdict.entry).has(entry)
-    }
-  }
-
-  claim if succeeds {
-    every entry in result.recommendation.entries { result.eligible.has(entry) }
-  }
-
-  claim if succeeds { are_compatible(result.recommendation.entries, @atlas) }
-  claim if succeeds {
-    result.timings == film.planned_showings.map(
-      showing => timing(rescheduled(showing, today), result.recommendation.entries, @atlas)
-    )
-  }
-
-  claim if succeeds {
-    result.actions
-      == find_actions(film, result.verdicts.map(verdict => verdict.entry), result.recommendation)
-  }
-
-  claim if succeeds {
     result.doubts == find_doubts(
       as_judged,
       result.shown_by,
@@ -165,22 +144,36 @@ pub fn Season.advise_on(self, film: Film, today: Date?) -> Advice fails NameErro
     )
   }
 
+  // The recommendation is chosen from them, and the actions and the waits follow it.
   claim if succeeds {
-    result.shown_by == @festivals.filter(festival => has_shown(festival, film, today))
-      and result.unconfirmed == @festivals.filter(festival => is_unconfirmed(festival, film, today))
+    result.recommendation == recommend(by_priority(film, result.eligible), @atlas)
+      and are_compatible(result.recommendation.entries, @atlas)
+      and every entry in result.recommendation.entries { result.eligible.has(entry) }
   }
 
   claim if succeeds {
-    result.overdue == film.planned_showings.filter(showing => is_overdue(showing, today))
+    result.actions
+      == find_actions(film, result.verdicts.map(verdict => verdict.entry), result.recommendation)
   }
 
+  claim if succeeds {
+    result.timings == film.planned_showings.map(
+      showing => timing(rescheduled(showing, today), result.recommendation.entries, @atlas)
+    )
+  }
+
+  // The film is checked as it was written, so a festival's own showing can't hide a mistake.
   check_film(film, @atlas, @jobs)
   check_deadlines(@festivals, today)
   check_record(film, @festivals, today)
-  planned = film.planned_showings.map(showing => rescheduled(showing, today))
-  listed = @entries().filter(entry => not is_over(entry.festival, today))
+
+  // `judged` is the film without those showings, and is otherwise the same. Only the verdicts and
+  // the doubts look at past showings, so they get `judged`, and everything else gets `film`.
   shown_by = @festivals.filter(festival => has_shown(festival, film, today))
   judged = without_own_showings(film, shown_by)
+
+  planned = film.planned_showings.map(showing => rescheduled(showing, today))
+  listed = @entries().filter(entry => not is_over(entry.festival, today))
   verdicts = judge(judged, shown_by, listed, today, @atlas)
   eligible = eligible_entries(verdicts)
   in_play = @in_play(film, eligible, today)
