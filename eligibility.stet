@@ -15,10 +15,11 @@ import ./src/festivals
 import ./src/films
 import ./src/names
 import ./src/places
-import ./src/progress
 import ./src/recommendation
+import ./src/record
 import ./src/season
 import ./src/showings
+import ./src/submissions
 import ./src/verdicts
 import ./src/waiting
 
@@ -32,7 +33,7 @@ pub type Regions = showings.Regions
 // The festivals and their rules.
 pub type Season = season.Season
 pub type NameError = names.NameError
-pub type ProgressError = progress.ProgressError
+pub type ProgressError = record.ProgressError
 pub type Festival = festivals.Festival
 pub type Audiences = festivals.Audiences
 pub type Category = festivals.Category
@@ -55,7 +56,7 @@ pub type Advice = advice.Advice
 pub type Entry = festivals.Entry
 pub type Verdict = verdicts.Verdict
 pub type Refusal = eligibility.Refusal
-pub type Barrier = progress.Barrier
+pub type Barrier = submissions.Barrier
 pub type ShowingRisk = clashes.ShowingRisk
 pub type FestivalRisk = clashes.FestivalRisk
 pub type Loss = clashes.Loss

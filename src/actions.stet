@@ -2,8 +2,8 @@
 
 import ./festivals { Entry }
 import ./films { Film, Status }
-import ./progress { is_standing, standing_status }
 import ./recommendation { LeftOut, Obstacle, Recommendation }
+import ./submissions { is_standing, standing_status }
 
 // With no obstacle, the film isn't eligible for it.
 pub data Withdrawal { entry: Entry, obstacle: Obstacle? }

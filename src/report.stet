@@ -11,10 +11,11 @@ import ./eligibility { Refusal }
 import ./festivals { Entry, Festival }
 import ./films { Film }
 import ./places { Atlas }
-import ./progress { Barrier, check_deadlines }
 import ./recommendation { LeftOut }
+import ./record { check_deadlines }
 import ./season { Season }
 import ./showings { Showing }
+import ./submissions { Barrier }
 import ./verdicts { Verdict }
 import ./waiting { Timing }
 

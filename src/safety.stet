@@ -7,13 +7,15 @@ import ./actions { by_priority }
 import ./clashes { disqualifies, festival_risk }
 import ./doubts { Doubt, find_doubts }
 import ./eligibility { is_eligible }
+import ./festival_showings { without_own_showings }
 import ./festivals { Entry, Festival }
 import ./films { Film, Submission }
 import ./places { Atlas }
-import ./progress { barrier, is_standing, is_valid_record, without_own_showings }
 import ./recommendation { recommend, rival_in }
+import ./record { is_valid_record }
 import ./season { Season }
 import ./showings { Audience, Showing }
+import ./submissions { barrier, is_standing }
 import ./verdicts { eligible_entries }
 
 // The one exception is a showing by the entry's own festival.

@@ -3,18 +3,22 @@
 import time { Date }
 import ./actions { by_priority, find_actions }
 import ./advice { Advice }
+import ./calendar { is_over }
 import ./clashes { festival_risk, showing_risk }
 import ./doubts { find_doubts }
 import ./eligibility { is_eligible, refusals }
+import ./festival_showings { has_shown, is_unconfirmed, without_own_showings }
 import ./festivals { Entry, Festival }
 import ./films { Film }
 import ./names { NameError, are_distinct, check_distinct, check_festival, check_film }
 import ./names { is_valid_festival, is_valid_film }
+import ./overdue { is_overdue, rescheduled }
 import ./places { Atlas }
-import ./progress { ProgressError, are_valid_deadlines, barrier, check_deadlines }
-import ./progress { check_record, has_shown, has_standing_entry, is_over, is_overdue }
-import ./progress { is_unconfirmed, is_valid_record, rescheduled, without_own_showings }
 import ./recommendation { are_compatible, recommend }
+import ./record {
+  ProgressError, are_valid_deadlines, check_deadlines, check_record, is_valid_record,
+}
+import ./submissions { barrier, has_standing_entry }
 import ./verdicts { eligible_entries, judge }
 import ./waiting { timing }
 

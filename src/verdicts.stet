@@ -5,7 +5,7 @@ import ./eligibility { Refusal, is_eligible, refusals }
 import ./festivals { Entry, Festival }
 import ./films { Film }
 import ./places { Atlas }
-import ./progress { Barrier, barrier }
+import ./submissions { Barrier, barrier }
 
 // A barrier isn't a case of Refusal, since a new case would break programs that match on those.
 pub data Verdict { entry: Entry, refusals: List<Refusal>, barrier: Barrier? = none }

@@ -4,7 +4,7 @@ import ./club { Club }
 import ./festivals { Category, Festival }
 import ./films { Film, Maker, RunningTime }
 import ./places { Place }
-import ./progress { ProgressError }
+import ./record { ProgressError }
 import ./report
 import ./samples { day, entered, festival_in, withdrawn }
 import ./showings { Showing }
