@@ -3,27 +3,22 @@
 import time { Date }
 import ./calendar { has_begun }
 import ./festivals { Festival }
-import ./films { Film, Submission }
+import ./films { Film }
 import ./showings { Showing }
+import ./submissions { stands_at }
 
 // A festival is taken to have shown any film whose entry was standing as it began. A later
 // withdrawal can't undo a public showing.
-pub fn has_shown(festival: Festival, film: Film, today: Date?) -> Bool {
-  has_begun(festival, today) and film.entries.any(made => stood_on_first_day(made, festival))
+pub fn was_shown_at(film: Film, festival: Festival, today: Date?) -> Bool {
+  has_begun(festival, today) and film.entries.any(made => stands_at(made, festival, :first_day))
 }
 
 // The festival is taken to have shown the film, though the teacher hasn't said that it selected it.
-pub fn is_unconfirmed(festival: Festival, film: Film, today: Date?) -> Bool {
-  has_shown(festival, film, today)
+pub fn is_unconfirmed(film: Film, festival: Festival, today: Date?) -> Bool {
+  was_shown_at(film, festival, today)
     and not film.entries.any(
-      made => stood_on_first_day(made, festival) and made.status is :selected
+      made => stands_at(made, festival, :first_day) and made.status is :selected
     )
-}
-
-fn stood_on_first_day(made: Submission, festival: Festival) -> Bool {
-  made.festival == festival.name
-    and made.status is not :rejected
-    and not (made.withdrawn_on is some(date) and date < festival.first_day)
 }
 
 // A festival that has shown the film counts already, and never against itself. So its own showings

@@ -7,7 +7,7 @@ import ./calendar { is_over }
 import ./clashes { festival_risk, showing_risk }
 import ./doubts { find_doubts }
 import ./eligibility { is_eligible, refusals }
-import ./festival_showings { has_shown, is_unconfirmed, without_own_showings }
+import ./festival_showings { is_unconfirmed, was_shown_at, without_own_showings }
 import ./festivals { Entry, Festival }
 import ./films { Film }
 import ./names { NameError, are_distinct, check_distinct, check_festival, check_film }
@@ -18,7 +18,7 @@ import ./recommendation { are_compatible, recommend }
 import ./record {
   ProgressError, are_valid_deadlines, check_deadlines, check_record, is_valid_record,
 }
-import ./submissions { barrier, has_standing_entry }
+import ./submissions { barrier, stands_at }
 import ./verdicts { eligible_entries, judge }
 import ./waiting { timing }
 
@@ -80,7 +80,7 @@ pub fn Season.advise(self, film: Film) -> Advice fails NameError {
 // holds. What follows from them, and the steps that it takes to prove that, are in safety.stet.
 pub fn Season.advise_on(self, film: Film, today: Date?) -> Advice fails NameError | ProgressError {
   spec as_judged =
-    without_own_showings(film, @festivals.filter(festival => has_shown(festival, film, today)))
+    without_own_showings(film, @festivals.filter(festival => was_shown_at(film, festival, today)))
 
   // Only a mistake in a name, a date or an entry is refused.
   claim succeeds
@@ -91,8 +91,8 @@ pub fn Season.advise_on(self, film: Film, today: Date?) -> Advice fails NameErro
 
   // What has happened so far.
   claim if succeeds {
-    result.shown_by == @festivals.filter(festival => has_shown(festival, film, today))
-      and result.unconfirmed == @festivals.filter(festival => is_unconfirmed(festival, film, today))
+    result.shown_by == @festivals.filter(festival => was_shown_at(film, festival, today))
+      and result.unconfirmed == @festivals.filter(festival => is_unconfirmed(film, festival, today))
       and result.overdue == film.planned_showings.filter(showing => is_overdue(showing, today))
   }
 
@@ -129,7 +129,7 @@ pub fn Season.advise_on(self, film: Film, today: Date?) -> Advice fails NameErro
 
   claim if succeeds {
     result.festival_risks.map(risk => risk.festival)
-      == @festivals.filter(festival => is_in_play(festival, film, result.eligible, today))
+      == @festivals.filter(festival => is_in_play(film, festival, result.eligible, today))
   }
 
   claim if succeeds {
@@ -173,7 +173,7 @@ pub fn Season.advise_on(self, film: Film, today: Date?) -> Advice fails NameErro
 
   // `judged` is the film without those showings, and is otherwise the same. Only the verdicts and
   // the doubts look at past showings, so they get `judged`, and everything else gets `film`.
-  shown_by = @festivals.filter(festival => has_shown(festival, film, today))
+  shown_by = @festivals.filter(festival => was_shown_at(film, festival, today))
   judged = without_own_showings(film, shown_by)
 
   planned = film.planned_showings.map(showing => rescheduled(showing, today))
@@ -192,7 +192,7 @@ pub fn Season.advise_on(self, film: Film, today: Date?) -> Advice fails NameErro
     doubts: find_doubts(judged, shown_by, in_play, eligible, @atlas),
     actions: find_actions(film, listed, recommendation),
     shown_by,
-    unconfirmed: @festivals.filter(festival => is_unconfirmed(festival, film, today)),
+    unconfirmed: @festivals.filter(festival => is_unconfirmed(film, festival, today)),
     overdue: film.planned_showings.filter(showing => is_overdue(showing, today)),
   }
 }
@@ -200,15 +200,16 @@ pub fn Season.advise_on(self, film: Film, today: Date?) -> Advice fails NameErro
 // The festivals that may yet show the film: those that it could enter, and those where its entry is
 // standing, since they may excuse it from their rules.
 fn Season.in_play(self, film: Film, eligible: [Entry], today: Date?) -> List<Festival> {
-  claim result == @festivals.filter(festival => is_in_play(festival, film, eligible, today))
+  claim result == @festivals.filter(festival => is_in_play(film, festival, eligible, today))
 
   @festivals.filter(festival => {
     eligible.any(entry => entry.is_at(festival))
-      or (not is_over(festival, today) and has_standing_entry(festival, film))
+      or (not is_over(festival, today)
+        and film.entries.any(made => stands_at(made, festival, :now)))
   })
 }
 
-spec fn is_in_play(festival: Festival, film: Film, eligible: [Entry], today: Date?) -> Bool {
+spec fn is_in_play(film: Film, festival: Festival, eligible: [Entry], today: Date?) -> Bool {
   (any entry in eligible { entry.festival.name == festival.name })
     or (not is_over(festival, today) and any made in film.entries {
       made.festival == festival.name and made.status != :rejected and made.withdrawn_on is none
