@@ -5,7 +5,8 @@ import ./films { Film, Status }
 import ./recommendation { LeftOut, Obstacle, Recommendation }
 import ./submissions { is_standing, standing_status }
 
-// With no obstacle, the film isn't eligible for it.
+// Advice to withdraw an entry that's still standing. A withdrawal that has happened is recorded in
+// `Submission.withdrawn_on`. With no obstacle, the film isn't eligible for the entry.
 pub data Withdrawal { entry: Entry, obstacle: Obstacle? }
 
 pub data Kept { entry: Entry, status: Status }

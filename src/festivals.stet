@@ -58,7 +58,8 @@ pub fn AdultHelp.allows(self, job: Text) -> Bool {
   }
 }
 
-// One category of one festival, which a film might be entered in.
+// One category of one festival, which a film might be entered in. An entry that the teacher has
+// really made, as in `film.entries`, is a Submission.
 pub data Entry { festival: Frozen<Festival>, category: Frozen<Category> }
 
 // An entry for each category, in order.

@@ -14,6 +14,8 @@ pub data Film is Json {
   past_showings: List<Showing>,
 
   planned_showings: List<Showing> = [],  // the club's own, apart from festivals
+
+  // The entries that the teacher has made. Despite the name, which is the file's, none is an Entry.
   entries: List<Submission> = [],
 }
 
@@ -21,8 +23,8 @@ pub data Film is Json {
 pub data Submission is Json {
   festival: Text,
   category: Text,
-  status: Status,  // a withdrawal leaves this as it was
-  withdrawn_on: Date? = none,
+  status: Status,              // a withdrawal leaves this as it was
+  withdrawn_on: Date? = none,  // the only record of a withdrawal, since a Withdrawal is advice
 } where status is not :rejected or withdrawn_on is none, "a rejected entry can't have withdrawn_on"
 
 pub type Status = submitted | selected | rejected

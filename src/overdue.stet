@@ -4,6 +4,8 @@ import time { Date }
 import ./showings { Showing }
 
 pub fn is_overdue(planned: Showing, today: Date?) -> Bool {
+  claim if today is some(date) { result == (planned.date < date) } else { not result }
+
   today is some(date) and planned.date < date
 }
 
@@ -12,5 +14,6 @@ pub fn rescheduled(planned: Showing, today: Date?) -> Showing {
   claim result.name == planned.name and result.audience == planned.audience
   claim result.date == if is_overdue(planned, today) { today } else { planned.date }
 
-  if today is some(date) and planned.date < date { Showing { ..planned, date } } else { planned }
+  date = today else return planned
+  if is_overdue(planned, date) { Showing { ..planned, date } } else { planned }
 }

@@ -58,7 +58,7 @@ pub fn check_record(film: Film, festivals: [Festival], today: Date?) fails Progr
 
   for at, made in film.entries {
     check_listed(film.title, made, festivals)
-    if film.entries[..at].any(earlier => conflict(earlier, made)) {
+    if film.entries[..at].any(earlier => is_second_entry(made, earlier)) {
       fail :second_entry(film.title, made.festival)
     }
 
@@ -68,11 +68,12 @@ pub fn check_record(film: Film, festivals: [Festival], today: Date?) fails Progr
   }
 }
 
-// A withdrawn entry makes room for one in another category of its festival.
-fn conflict(one: Submission, other: Submission) -> Bool {
-  one.festival == other.festival
-    and (one.category == other.category
-      or (one.withdrawn_on is none and other.withdrawn_on is none))
+// Whether the two can't both be in the record. A film has one entry at a festival, except that a
+// withdrawn one makes room for another in a different category.
+fn is_second_entry(made: Submission, earlier: Submission) -> Bool {
+  made.festival == earlier.festival
+    and (made.category == earlier.category
+      or (made.withdrawn_on is none and earlier.withdrawn_on is none))
 }
 
 // Its past showings and withdrawals are past, and its entries are in different listed categories.
