@@ -77,7 +77,7 @@ pub fn Season.advise(self, film: Film) -> Advice fails NameError {
 // Advice for the season as it stands today.
 //
 // Each claim here is a promise: when the call fails, and then just what each field of the advice
-// holds. What follows from them, and the steps that it takes to prove that, are in safety.stet.
+// holds. What follows from them, and the steps that it takes to prove that, are in safety/.
 pub fn Season.advise_on(self, film: Film, today: Date?) -> Advice fails NameError | ProgressError {
   spec as_judged =
     without_own_showings(film, @festivals.filter(festival => was_shown_at(film, festival, today)))
