@@ -30,8 +30,11 @@ pub proof fn nothing_is_asked_of_a_withdrawn_entry(season: Season, film: Film, t
   }
 
   if season.advise_on(film, today) returns advice {
+    a_withdrawn_category_is_barred_and_not_standing(film, season.festivals, today)
     prove every withdrawal in advice.actions.withdraw { is_standing(film, withdrawal.entry) }
     prove every entry in advice.recommendation.entries { barrier(film, entry, today) is none }
+    prove every entry in advice.actions.enter { advice.recommendation.entries.has(entry) }
+    prove every kept in advice.actions.keep { advice.recommendation.entries.has(kept.entry) }
   }
 }
 
@@ -70,5 +73,20 @@ pub proof fn an_advised_entry_can_be_added_beside_withdrawn_ones(
     }
 
     prove is_valid_record(fuller, season.festivals, today)
+  }
+}
+
+proof fn a_withdrawn_category_is_barred_and_not_standing(
+  film: Film,
+  festivals: [Festival],
+  today: Date,
+) {
+  require is_valid_record(film, festivals, today)
+  claim every made in film.entries {
+    every entry: Entry {
+      if made.withdrawn_on is not none and is_for(made, entry) {
+        barrier(film, entry, today) is not none and not is_standing(film, entry)
+      }
+    }
   }
 }
