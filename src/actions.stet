@@ -11,12 +11,13 @@ pub data Withdrawal { entry: Entry, obstacle: Obstacle? }
 
 pub data Kept { entry: Entry, status: Status }
 
-// Each list is in the festivals' order.
+// What the teacher should do. Use this, and not the Recommendation, for what to leave out. Each
+// list is in the festivals' order.
 pub data Actions {
   withdraw: List<Withdrawal> = [],  // standing entries that weren't chosen
   keep: List<Kept> = [],            // those that were
   enter: List<Entry> = [],          // new entries
-  leave_out: List<LeftOut> = [],    // not counting those to withdraw
+  leave_out: List<LeftOut> = [],    // `Recommendation.left_out`, less those to withdraw
 }
 
 // The order in which entries are chosen: selected, then submitted, then the rest.

@@ -14,11 +14,14 @@ pub data Advice {
   eligible: List<Entry>,  // those with no refusals and no barrier
   showing_risks: List<ShowingRisk>,  // the eligible entries that each planned showing would spoil
   festival_risks: List<FestivalRisk>,  // the same, for each festival that may yet show the film
-  recommendation: Recommendation,  // standing entries and new ones alike
+  recommendation: Recommendation,  // standing and new entries alike, which `actions` tells apart
   timings: List<Timing>,  // when each planned showing is safe for the recommended entries
   doubts: List<Doubt>,  // screenings that need a more exact place
-  actions: Actions = Actions {},  // what to withdraw, keep and enter, so as to follow it
-  shown_by: List<Festival> = [],  // the festivals that are taken to have shown the film
+
+  // The library always fills these in. They have defaults only so that existing callers, such as
+  // fixtures/existing_caller.stet, can still build an Advice from the fields above.
+  actions: Actions = Actions {},     // what to withdraw, keep, enter and leave out
+  shown_by: List<Festival> = [],     // the festivals that are taken to have shown the film
   unconfirmed: List<Festival> = [],  // those of them that aren't known to have selected it
-  overdue: List<Showing> = [],  // planned showings whose day has gone by, with their old dates
+  overdue: List<Showing> = [],       // planned showings whose day has gone by, with their old dates
 }

@@ -9,6 +9,10 @@ pub type Obstacle = would_spoil(Entry) | spoiled_by(Entry)
 
 pub data LeftOut { entry: Entry, obstacle: Obstacle }
 
+// The choice, without regard to which entries the teacher has made. So `left_out` mixes entries
+// that she shouldn't make with standing ones that she should withdraw. To tell her what to do, use
+// `Actions.leave_out` and `Actions.withdraw`, which are worked out from it. It stays in the advice
+// for existing callers, and is the same as `Actions.leave_out` if the film has no standing entry.
 pub data Recommendation {
   entries: List<Entry> = [],
   left_out: List<LeftOut> = [],  // not counting the later categories of an entered festival

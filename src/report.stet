@@ -11,7 +11,7 @@ import ./eligibility { Refusal }
 import ./festivals { Entry, Festival }
 import ./films { Film }
 import ./places { Atlas }
-import ./recommendation { LeftOut }
+import ./recommendation { LeftOut, Obstacle }
 import ./record { check_deadlines }
 import ./season { Season }
 import ./showings { Showing }
@@ -118,7 +118,7 @@ fn loss_lines(cause: Str, date: Date, losses: [Loss]) -> List<Text> {
 fn withdrawal_line(withdrawal: Withdrawal) -> Text {
   entry = withdrawal.entry
   obstacle = withdrawal.obstacle else return "{label(entry)}, which the film isn't eligible for"
-  left_out_line(LeftOut { entry, obstacle })
+  obstacle_line(entry, obstacle)
 }
 
 fn kept_lines(keep: [Kept]) -> List<Text> {
@@ -138,10 +138,12 @@ fn entry_lines(actions: Actions) -> List<Text> {
   })
 }
 
-fn left_out_line(left_out: LeftOut) -> Text {
-  match left_out.obstacle {
-    :would_spoil(rival) => "{label(left_out.entry)}, which would spoil {label(rival)}"
-    :spoiled_by(rival) => "{label(left_out.entry)}, which {rival.festival.name} would spoil"
+fn left_out_line(left_out: LeftOut) -> Text { obstacle_line(left_out.entry, left_out.obstacle) }
+
+fn obstacle_line(entry: Entry, obstacle: Obstacle) -> Text {
+  match obstacle {
+    :would_spoil(rival) => "{label(entry)}, which would spoil {label(rival)}"
+    :spoiled_by(rival) => "{label(entry)}, which {rival.festival.name} would spoil"
   }
 }
 
