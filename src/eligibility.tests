@@ -1,8 +1,6 @@
 import ./festivals { Festival }
-import ./samples { day, festival_in, sample_atlas, sample_film }
+import ./samples { day, festival_in, london, sample_atlas, sample_film }
 import ./showings { Audience, Showing }
-
-fn london() -> Festival { festival_in("London", "2027-05-01", "2027-05-03") }
 
 fn open() -> Category { Category { name: "Open" } }
 

@@ -1,7 +1,5 @@
 import ./festivals { Category, Festival }
-import ./samples { festival_in, sample_atlas }
-
-fn london() -> Festival { festival_in("London", "2027-05-14", "2027-05-16", ["UK"]) }
+import ./samples { festival_in, london, sample_atlas }
 
 fn bristol() -> Festival { festival_in("Bristol", "2027-03-01", "2027-03-02") }
 
@@ -16,19 +14,20 @@ fn chosen(festivals: [Festival]) -> List<Text> {
 test "festivals that don't clash are all entered" {
   chicago = festival_in("Chicago", "2027-01-10", "2027-01-12", ["World"])
   belfast = festival_in("Belfast", "2027-05-17", "2027-05-17", ["Ireland"])
-  expect chosen([belfast, london(), chicago]) == ["Belfast Open", "London Open", "Chicago Open"]
+  expect chosen([belfast, london(["UK"]), chicago])
+    == ["Belfast Open", "London Open", "Chicago Open"]
   expect chosen([]).is_empty()
 }
 
 test "of two that clash, the preferred one is entered" {
-  at_london = london().entries()[0]
+  at_london = london(["UK"]).entries()[0]
   at_bristol = bristol().entries()[0]
-  expect choose([london(), bristol()]) == Recommendation {
+  expect choose([london(["UK"]), bristol()]) == Recommendation {
     entries: [at_london],
     left_out: [LeftOut { entry: at_bristol, obstacle: :would_spoil(at_london) }],
   }
 
-  expect choose([bristol(), london()]) == Recommendation {
+  expect choose([bristol(), london(["UK"])]) == Recommendation {
     entries: [at_bristol],
     left_out: [LeftOut { entry: at_london, obstacle: :spoiled_by(at_bristol) }],
   }
@@ -37,7 +36,7 @@ test "of two that clash, the preferred one is entered" {
 test "a festival that's left out doesn't block another" {
   belfast = festival_in("Belfast", "2027-03-01", "2027-03-01")
   ireland = festival_in("Ireland", "2027-04-01", "2027-04-01", ["Ireland"])
-  expect chosen([london(), belfast, ireland]) == ["London Open", "Ireland Open"]
+  expect chosen([london(["UK"]), belfast, ireland]) == ["London Open", "Ireland Open"]
 }
 
 test "a film takes the first category that fits, and only that one" {
@@ -47,5 +46,5 @@ test "a film takes the first category that fits, and only that one" {
   }
 
   expect chosen([chicago]) == ["Chicago New"]
-  expect chosen([london(), chicago]) == ["London Open", "Chicago Open"]
+  expect chosen([london(["UK"]), chicago]) == ["London Open", "Chicago Open"]
 }

@@ -50,6 +50,11 @@ pub fn festival_in(place: Str, first: Str, last: Str, premiere_in: [Text] = []) 
   }
 }
 
+// It runs from 14 to 16 May 2027.
+pub fn london(premiere_in: [Text] = []) -> Festival {
+  festival_in("London", "2027-05-14", "2027-05-16", premiere_in)
+}
+
 pub fn entered(festival: Str, status: Status, category: Str = "Open") -> Submission {
   Submission { festival, category, status }
 }

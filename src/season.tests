@@ -1,12 +1,10 @@
 import ./festivals { Category }
-import ./samples { day, festival_in, sample_atlas, sample_film }
+import ./samples { day, festival_in, london, sample_atlas, sample_film }
 import ./showings { Showing }
 
 fn season_of(festivals: [Festival]) -> Season {
   Season(sample_atlas(), ["editing", "music"], festivals)
 }
-
-fn london() -> Festival { festival_in("London", "2027-05-01", "2027-05-03") }
 
 fn london_with(category: Category) -> Festival { Festival { ..london(), categories: [category] } }
 
@@ -92,7 +90,7 @@ test "names can't be repeated" {
 }
 
 test "a deadline needs today's date" {
-  season = season_of([Festival { ..london(), deadline: day("2027-04-30") }])
+  season = season_of([Festival { ..london(), deadline: day("2027-05-13") }])
   expect season.advise_on(sample_film(), none) fails :deadline_without_today("London")
-  expect season.advise_on(sample_film(), day("2027-04-30")) succeeds
+  expect season.advise_on(sample_film(), day("2027-05-13")) succeeds
 }

@@ -9,7 +9,7 @@ import ./report
 import ./samples { day, entered, festival_in, withdrawn }
 import ./showings { Showing }
 
-fn london() -> Festival {
+fn london_young_reels() -> Festival {
   Festival {
     ..festival_in("London", "2027-05-14", "2027-05-16", ["UK"]),
     name: "London Young Reels",
@@ -20,7 +20,7 @@ fn london() -> Festival {
   }
 }
 
-fn leeds() -> Festival {
+fn leeds_clay_day() -> Festival {
   Festival {
     ..festival_in("Leeds", "2027-03-20", "2027-03-20"),
     name: "Leeds Clay Day",
@@ -30,7 +30,7 @@ fn leeds() -> Festival {
   }
 }
 
-fn zagreb() -> Festival {
+fn zagreb_junior() -> Festival {
   Festival {
     ..festival_in("Zagreb", "2027-09-08", "2027-09-12", ["Zagreb"]),
     name: "Zagreb Junior",
@@ -44,7 +44,7 @@ fn zagreb() -> Festival {
   }
 }
 
-fn berlin() -> Festival {
+fn berlin_shorts() -> Festival {
   Festival {
     ..festival_in("Berlin", "2027-10-02", "2027-10-03"),
     name: "Berlin Shorts",
@@ -68,7 +68,7 @@ fn library_evening() -> Showing {
 
 // It has no postings, and needs no premiere of its own.
 fn zagreb_in_cinemas() -> Festival {
-  Festival { ..zagreb(), audiences: [:screening("Zagreb")], premiere_in: [] }
+  Festival { ..zagreb_junior(), audiences: [:screening("Zagreb")], premiere_in: [] }
 }
 
 fn report_as_of(today: Str?, festivals: [Festival], films: [Film]) -> Text {
@@ -104,7 +104,7 @@ test "an entry that's been made is kept, and a closed festival isn't offered to 
     },
   ]
 
-  expect report_as_of("2027-03-01", [london(), leeds()], films) == """
+  expect report_as_of("2027-03-01", [london_young_reels(), leeds_clay_day()], films) == """
     == The Snail Race (4:30) ==
 
     Categories:
@@ -177,7 +177,7 @@ test "a rejection releases a showing, and a festival that's over isn't listed" {
     Film { ..snail(), title: "Long Worm", running_time: RunningTime { seconds: 370 } },
   ]
 
-  expect report_as_of("2027-04-20", [london(), leeds()], films) == """
+  expect report_as_of("2027-04-20", [london_young_reels(), leeds_clay_day()], films) == """
     == The Snail Race (4:30) ==
 
     Bring up to date:
@@ -235,7 +235,11 @@ test "a selected entry comes before submitted ones, and another category replace
     ],
   }
 
-  expect report_as_of("2027-03-10", [london(), leeds(), zagreb()], [film]) == """
+  expect report_as_of(
+    "2027-03-10",
+    [london_young_reels(), leeds_clay_day(), zagreb_junior()],
+    [film],
+  ) == """
     == The Snail Race (4:30) ==
 
     Categories:
@@ -282,7 +286,11 @@ test "festivals that are over have used up their premieres" {
     ],
   }
 
-  expect report_as_of("2027-05-17", [london(), leeds(), zagreb()], [film]) == """
+  expect report_as_of(
+    "2027-05-17",
+    [london_young_reels(), leeds_clay_day(), zagreb_junior()],
+    [film],
+  ) == """
     == The Snail Race (4:30) ==
 
     Bring up to date:
@@ -311,7 +319,7 @@ test "a festival that's running spoils other entries, and its own is kept" {
     ],
   }
 
-  expect report_as_of("2027-09-08", [berlin(), zagreb()], [film]) == """
+  expect report_as_of("2027-09-08", [berlin_shorts(), zagreb_junior()], [film]) == """
     == The Snail Race (4:30) ==
 
     Bring up to date:
@@ -347,7 +355,7 @@ test "a festival that's running spoils other entries, and its own is kept" {
 test "an entry without today is refused" {
   film = Film { ..snail(), entries: [entered("Berlin Shorts", :submitted, "Open")] }
 
-  expect report_as_of(none, [berlin()], [film]) fails ProgressError.entry_without_today(
+  expect report_as_of(none, [berlin_shorts()], [film]) fails ProgressError.entry_without_today(
     "The Snail Race"
   )
 }
@@ -357,7 +365,7 @@ test "an entry in another festival's category is refused" {
 
   expect report_as_of(
     "2027-03-01",
-    [london(), zagreb()],
+    [london_young_reels(), zagreb_junior()],
     [film],
   ) fails ProgressError.unknown_category("The Snail Race", "Zagreb Junior", "Under 12s")
 }
@@ -368,11 +376,11 @@ test "a past showing after today is refused" {
     past_showings: [Showing { name: "Spring fair", date: day("2027-03-02"), audience: :private }],
   }
 
-  expect report_as_of("2027-03-01", [london()], [film]) fails ProgressError.not_yet_past(
-    "The Snail Race",
-    "Spring fair",
-    _,
-  )
+  expect report_as_of(
+    "2027-03-01",
+    [london_young_reels()],
+    [film],
+  ) fails ProgressError.not_yet_past("The Snail Race", "Spring fair", _)
 }
 
 test "a festival that the film was withdrawn from spoils nothing" {
@@ -385,7 +393,7 @@ test "a festival that the film was withdrawn from spoils nothing" {
     ],
   }
 
-  expect report_as_of("2027-03-25", [london(), leeds()], [film]) == """
+  expect report_as_of("2027-03-25", [london_young_reels(), leeds_clay_day()], [film]) == """
     == The Snail Race (4:30) ==
 
     Categories:
@@ -411,7 +419,7 @@ test "an entry that's withdrawn today holds back no showing and no other festiva
     entries: [withdrawn(entered("London Young Reels", :selected, "Under 12s"), "2027-02-10")],
   }
 
-  expect report_as_of("2027-02-10", [london(), leeds()], [film]) == """
+  expect report_as_of("2027-02-10", [london_young_reels(), leeds_clay_day()], [film]) == """
     == The Snail Race (4:30) ==
 
     Categories:
@@ -437,7 +445,7 @@ test "another category is recommended in place of one that was withdrawn from" {
     ],
   }
 
-  expect report_as_of("2027-04-01", [london(), zagreb_in_cinemas()], [film]) == """
+  expect report_as_of("2027-04-01", [london_young_reels(), zagreb_in_cinemas()], [film]) == """
     == The Snail Race (4:30) ==
 
     Categories:
@@ -472,7 +480,7 @@ test "a withdrawal comes after the other reasons, and affects only its own film"
     },
   ]
 
-  expect report_as_of("2027-05-15", [london(), zagreb_in_cinemas()], films) == """
+  expect report_as_of("2027-05-15", [london_young_reels(), zagreb_in_cinemas()], films) == """
     == Moon Cheese (6:10) ==
 
     Categories:
@@ -528,11 +536,12 @@ test "a withdrawal after today is refused" {
   made = entered("London Young Reels", :submitted, "Under 12s")
   film = Film { ..snail(), entries: [withdrawn(made, "2027-02-11")] }
 
-  expect report_as_of("2027-02-10", [london()], [film]) fails ProgressError.not_yet_withdrawn(
-    "The Snail Race",
-    "London Young Reels",
-    date,
-  ) and date == day("2027-02-11")
+  expect report_as_of(
+    "2027-02-10",
+    [london_young_reels()],
+    [film],
+  ) fails ProgressError.not_yet_withdrawn("The Snail Race", "London Young Reels", date)
+    and date == day("2027-02-11")
 }
 
 test "a festival that was withdrawn from too late is still said to have shown the film" {
@@ -544,7 +553,7 @@ test "a festival that was withdrawn from too late is still said to have shown th
     ],
   }
 
-  expect report_as_of("2027-04-01", [london(), leeds()], [film]) == """
+  expect report_as_of("2027-04-01", [london_young_reels(), leeds_clay_day()], [film]) == """
     == The Snail Race (4:30) ==
 
     Bring up to date:
@@ -572,7 +581,7 @@ test "a selected entry that's withdrawn on the first day was shown, and needs no
     ],
   }
 
-  expect report_as_of("2027-03-20", [london(), leeds()], [film]) == """
+  expect report_as_of("2027-03-20", [london_young_reels(), leeds_clay_day()], [film]) == """
     == The Snail Race (4:30) ==
 
     Categories:
@@ -593,7 +602,7 @@ test "a selected entry that's withdrawn on the first day was shown, and needs no
 // The film is too long for it.
 fn leeds_for_shorter_films() -> Festival {
   Festival {
-    ..leeds(),
+    ..leeds_clay_day(),
     categories: [Category { name: "Primary", max_time: RunningTime { seconds: 240 } }],
   }
 }
@@ -607,32 +616,32 @@ test "a standing entry that the film isn't eligible for still clashes" {
     ],
   }
 
-  expect report_as_of("2027-03-01", [london(), leeds_for_shorter_films()], [film]) == """
-    == The Snail Race (4:30) ==
+  expect report_as_of("2027-03-01", [london_young_reels(), leeds_for_shorter_films()], [film])
+    == """
+      == The Snail Race (4:30) ==
 
-    Categories:
-      yes  London Young Reels / Under 12s
-      no   Leeds Clay Day / Primary
-             it's longer than 4:00
+      Categories:
+        yes  London Young Reels / Under 12s
+        no   Leeds Clay Day / Primary
+               it's longer than 4:00
 
-    Clashes:
-      Leeds Clay Day on 2027-03-20 would spoil
-        London Young Reels / Under 12s, which needs the UK premiere and ends on 2027-05-16
+      Clashes:
+        Leeds Clay Day on 2027-03-20 would spoil
+          London Young Reels / Under 12s, which needs the UK premiere and ends on 2027-05-16
 
-    Withdraw:
-      Leeds Clay Day / Primary, which the film isn't eligible for
+      Withdraw:
+        Leeds Clay Day / Primary, which the film isn't eligible for
 
-    Keep:
-      2027-05-14  London Young Reels / Under 12s (selected)
+      Keep:
+        2027-05-14  London Young Reels / Under 12s (selected)
 
-    """
+      """
 }
 
 test "a standing entry that the film isn't eligible for is still asked about, in the file's order" {
-  festivals = [leeds_for_shorter_films(), berlin(), london()].map(festival => Festival {
-    ..festival,
-    audiences: [:screening("Europe")],
-  })
+  festivals = [leeds_for_shorter_films(), berlin_shorts(), london_young_reels()].map(
+    festival => Festival { ..festival, audiences: [:screening("Europe")] }
+  )
 
   film = Film { ..snail(), entries: [entered("Leeds Clay Day", :submitted, "Primary")] }
 
@@ -656,7 +665,7 @@ fn shown_by_london_in(place: Str) -> Film {
 }
 
 test "a festival's own screening doesn't count against it, or twice against another" {
-  festivals = [london(), Festival { ..zagreb(), deadline: none }]
+  festivals = [london_young_reels(), Festival { ..zagreb_junior(), deadline: none }]
 
   expect report_as_of("2027-05-15", festivals, [shown_by_london_in("London")]) == """
     == The Snail Race (4:30) ==
@@ -677,7 +686,7 @@ test "a festival's own screening doesn't count against it, or twice against anot
 }
 
 test "a screening with a festival's name, but not one of its audiences, counts against it" {
-  expect report_as_of("2027-05-15", [london()], [shown_by_london_in("Bristol")]) == """
+  expect report_as_of("2027-05-15", [london_young_reels()], [shown_by_london_in("Bristol")]) == """
     == The Snail Race (4:30) ==
 
     Categories:
@@ -697,11 +706,11 @@ test "a festival's own screening is still refused if it's after today" {
   var film = shown_by_london_in("London")
   film.past_showings[0].date = day("2027-05-16")
 
-  expect report_as_of("2027-05-15", [london()], [film]) fails ProgressError.not_yet_past(
-    "The Snail Race",
-    "London Young Reels",
-    _,
-  )
+  expect report_as_of(
+    "2027-05-15",
+    [london_young_reels()],
+    [film],
+  ) fails ProgressError.not_yet_past("The Snail Race", "London Young Reels", _)
 }
 
 test "a new entry is kept beside a withdrawn one at the same festival" {
@@ -736,7 +745,7 @@ test "two withdrawals at one festival are both remembered, each with its date" {
     ],
   }
 
-  festivals = [Festival { ..london(), deadline: none }, zagreb()]
+  festivals = [Festival { ..london_young_reels(), deadline: none }, zagreb_junior()]
   expect report_as_of("2027-02-10", festivals, [film]) == """
     == The Snail Race (4:30) ==
 
@@ -761,7 +770,7 @@ test "two entries that aren't withdrawn, or two in one category, are refused" {
   )
   film = Film { ..snail(), entries: [one, other] }
 
-  expect report_as_of("2027-02-10", [zagreb()], [film]) fails ProgressError.second_entry(
+  expect report_as_of("2027-02-10", [zagreb_junior()], [film]) fails ProgressError.second_entry(
     "The Snail Race",
     "Zagreb Junior",
   )
