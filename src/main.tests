@@ -14,6 +14,22 @@ fn run_edited(from: Str, to: Str) -> CommandResult {
   run_command("", input: example.replace(from, to))
 }
 
+// Runs the command on the example, with these entries for Moon Cheese. Both arguments are JSON.
+fn run_with_entries(entries: [Text], today: Str = `"2027-01-09"`) -> CommandResult {
+  input = example
+    .replace(`"places"`, "\"today\": {today}, \"places\"")
+    .replace(`"Moon Cheese",`, "\"Moon Cheese\", \"entries\": [{entries.join(", ")}],")
+  run_command("", input)
+}
+
+// An entry as it's written in the file.
+fn entry(festival: Str, category: Str, status: Str, withdrawn_on: Str? = none) -> Text {
+  var fields =
+    "\"festival\": \"{festival}\", \"category\": \"{category}\", \"status\": \"{status}\""
+  if withdrawn_on is some(date) { fields += ", \"withdrawn_on\": \"{date}\"" }
+  "\{{fields}}"
+}
+
 fn refused(message: Str) -> CommandResult {
   CommandResult { exit_code: 1, stderr: "eligibility: {message}\n" }
 }
@@ -87,57 +103,40 @@ test "a past showing can be dated today, but no later" with scenarios {
   })
 }
 
-// Runs the command on the example, with entries for Moon Cheese as festival, category and status.
-fn run_with_entries(entries: [(Str, Str, Str)], today: Str = `"2027-01-09"`) -> CommandResult {
-  listed = entries.map(((festival, category, status)) => {
-    "\{\"festival\": \"{festival}\", \"category\": \"{category}\", \"status\": \"{status}\"}"
-  })
-
-  input = example
-    .replace(`"places"`, "\"today\": {today}, \"places\"")
-    .replace(`"Moon Cheese",`, "\"Moon Cheese\", \"entries\": [{listed.join(", ")}],")
-  run_command("", input)
-}
-
 test "a mistake in an entry is named, whatever its status" with scenarios {
   status = each("submitted", "selected", "rejected")
   with_tool(() => {
-    leeds = ("Leeds Clay Day", "Primary", status)
+    leeds = entry("Leeds Clay Day", "Primary", status)
     expect run_with_entries([leeds]).exit_code == 0
     expect run_with_entries([], today: "null") == CommandResult { stdout: example_report }
     expect run_with_entries([leeds], today: "null")
       == refused(`Moon Cheese: an entry needs "today" to be given`)
-    expect run_with_entries([leeds, ("zagreb junior", "Panorama", status)])
+    expect run_with_entries([leeds, entry("zagreb junior", "Panorama", status)])
       == refused(`Moon Cheese: "zagreb junior" isn't in the list of festivals`)
-    expect run_with_entries([leeds, ("Zagreb Junior", "Primary", status)])
+    expect run_with_entries([leeds, entry("Zagreb Junior", "Primary", status)])
       == refused(`Moon Cheese: "Primary" isn't a category of Zagreb Junior`)
     expect run_with_entries([
-      ("Zagreb Junior", "First Look", status),
+      entry("Zagreb Junior", "First Look", status),
       leeds,
-      ("Zagreb Junior", "Panorama", "submitted"),
+      entry("Zagreb Junior", "Panorama", "submitted"),
     ]) == refused(`Moon Cheese: there's already an entry at Zagreb Junior`)
   })
-}
-
-// Runs the command on the example, with Moon Cheese withdrawn from Leeds on this date.
-fn run_with_withdrawal(status: Str, date: Str) -> CommandResult {
-  entry = `"festival": "Leeds Clay Day", "category": "Primary"`
-    + ", \"status\": \"{status}\", \"withdrawn_on\": \"{date}\""
-  input = example
-    .replace(`"places"`, `"today": "2027-01-09", "places"`)
-    .replace(`"Moon Cheese",`, "\"Moon Cheese\", \"entries\": [\{{entry}}],")
-  run_command("", input)
 }
 
 test "a withdrawal can be dated today but no later, and can't be of a rejected entry"
     with scenarios {
   status = each("submitted", "selected")
   with_tool(() => {
-    expect run_with_withdrawal(status, "2027-01-09").stdout.contains("withdrawn on 2027-01-09\n")
-    expect run_with_withdrawal(status, "2027-01-10") == refused(
+    today = entry("Leeds Clay Day", "Primary", status, withdrawn_on: "2027-01-09")
+    expect run_with_entries([today]).stdout.contains("withdrawn on 2027-01-09\n")
+
+    tomorrow = entry("Leeds Clay Day", "Primary", status, withdrawn_on: "2027-01-10")
+    expect run_with_entries([tomorrow]) == refused(
       "Moon Cheese: the entry at Leeds Clay Day has withdrawn_on 2027-01-10, which is after today"
     )
-    expect run_with_withdrawal("rejected", "2027-01-09")
+
+    rejected = entry("Leeds Clay Day", "Primary", "rejected", withdrawn_on: "2027-01-09")
+    expect run_with_entries([rejected])
       == refused(`line 59: "films[1].entries[0]": a rejected entry can't have withdrawn_on`)
   })
 }
