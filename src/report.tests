@@ -1,24 +1,11 @@
 import ./festivals { Category, Festival }
 import ./films { Maker, RunningTime, Status }
+import ./report_tests/helpers { lines_under, report_as_of, showing }
 import ./samples { day, entered, festival_in, sample_atlas, sample_film, withdrawn }
-import ./showings { Audience, Showing }
+import ./showings { Audience }
 
 fn report_on(festivals: [Festival], film: Film = sample_film()) -> Text {
   for_film(film, Season(sample_atlas(), ["editing", "music"], festivals).advise(film))
-}
-
-fn report_as_of(today: Str, festivals: [Festival], film: Film = sample_film()) -> Text {
-  for_film(film, Season(sample_atlas(), ["editing"], festivals).advise_on(film, day(today)))
-}
-
-// The lines below a heading, without the indent that they all have.
-fn lines_under(heading: Str, report: Str) -> List<Text> {
-  (_, some(rest)) = report.cut_text("\n{heading}:\n") else return []
-  rest.cut_text("\n\n").0.lines().map(line => "{line.trim_prefix("  ")}")
-}
-
-fn showing(name: Str, date: Str, audience: Audience) -> Showing {
-  Showing { name, date: day(date), audience }
 }
 
 // No two numbers or dates here are alike, so none can be printed in another's place.
@@ -184,7 +171,7 @@ test "a showing whose day has gone by is planned for today, and that's said firs
   }
 
   london = festival_in("London", "2027-05-14", "2027-05-16", ["London"])
-  report = report_as_of("2027-02-10", [london], film)
+  report = report_as_of("2027-02-10", [london], [film])
   expect report.lines()[2..7] == [
     "Bring up to date:",
     "  Tour was planned for 2027-02-01, and is taken not to have happened",
@@ -208,7 +195,7 @@ test "a festival that rejected the film is a no in every category, closed or not
   }
 
   film = Film { ..sample_film(), entries: [entered("London", :rejected, "Unaided")] }
-  report = report_as_of(each("2027-02-01", "2027-05-14"), [london], film)
+  report = report_as_of(each("2027-02-01", "2027-05-14"), [london], [film])
   expect lines_under("Categories", report) == [
     "no   London / Unaided",
     "       an adult did the editing",
@@ -232,7 +219,7 @@ test "a standing entry is kept over a favourite, and showings wait for it after 
     entries: [entered("London", :submitted)],
   }
 
-  report = report_as_of("2027-02-01", [bristol, london], film)
+  report = report_as_of("2027-02-01", [bristol, london], [film])
   expect lines_under("Categories", report) == [
     "yes  Bristol / Open",
     "no   London / Juniors",
@@ -258,10 +245,9 @@ test "kept entries are listed by first day, and then by the festivals' order and
     entered("Chicago", :selected),
     entered("London", :submitted),
   ]
-  expect lines_under("Keep", report_as_of("2027-02-01", festivals, Film {
-    ..sample_film(),
-    entries,
-  }))
+  expect lines_under("Keep", report_as_of("2027-02-01", festivals, [
+    Film { ..sample_film(), entries },
+  ]))
     == [
       "2027-05-14  London / Open (submitted)",
       "2027-05-14  Bristol / Open (selected)",
@@ -290,7 +276,7 @@ test "each kind of withdrawal is worded, in the festivals' order, and isn't repe
     entered("Chicago", :submitted, "New"),
   ]
 
-  report = report_as_of("2027-02-01", festivals, Film { ..sample_film(), entries })
+  report = report_as_of("2027-02-01", festivals, [Film { ..sample_film(), entries }])
   expect lines_under("Withdraw", report) == [
     "Chicago / New, which London would spoil",
     "Belfast / Teens, which the film isn't eligible for",
@@ -312,18 +298,18 @@ test "a festival has shown a standing entry from its first day on, even one that
   ]
 
   film = Film { ..sample_film(), entries: [entered("Bristol", :submitted, "Teens")] }
-  expect lines_under("Enter", report_as_of("2027-02-28", festivals, film))
+  expect lines_under("Enter", report_as_of("2027-02-28", festivals, [film]))
     == ["2027-05-14  London / Open"]
 
   today = each("2027-03-01", "2027-03-04", "2027-03-05")
-  report = report_as_of(today, festivals, film)
+  report = report_as_of(today, festivals, [film])
   expect lines_under("Bring up to date", report)
     == ["Bristol has begun, and is taken to have shown the film"]
   expect report.contains("no   London / Open\n         Bristol has used up the UK premiere\n")
   expect lines_under("Withdraw", report).is_empty() == (today == "2027-03-05")
 
   rejected = Film { ..film, entries: [entered("Bristol", :rejected, "Teens")] }
-  expect lines_under("Enter", report_as_of(today, festivals, rejected))
+  expect lines_under("Enter", report_as_of(today, festivals, [rejected]))
     == ["2027-05-14  London / Open"]
 }
 
@@ -342,16 +328,16 @@ test "a withdrawal is its category's last reason, and the others are judged as w
     "       it was withdrawn on 2027-02-10",
   ]
 
-  open = report_as_of("2027-03-01", [london], film)
+  open = report_as_of("2027-03-01", [london], [film])
   expect lines_under("Categories", open) == unaided + ["yes  London / Open"]
   expect lines_under("Withdraw", open) == []
   expect lines_under("Enter", open) == ["2027-05-14  London / Open (by 2027-03-01)"]
 
-  closed = report_as_of(each("2027-03-02", "2027-05-16"), [london], film)
+  closed = report_as_of(each("2027-03-02", "2027-05-16"), [london], [film])
   expect lines_under("Categories", closed)
     == unaided + ["no   London / Open", "       entries have closed"]
   expect lines_under("Withdraw", closed) == [] and lines_under("Bring up to date", closed) == []
-  expect report_as_of("2027-05-17", [london], film) == report_as_of("2027-05-17", [london])
+  expect report_as_of("2027-05-17", [london], [film]) == report_as_of("2027-05-17", [london])
 }
 
 test "a withdrawal saves the premieres only if it comes before the festival's first day" {
@@ -362,12 +348,12 @@ test "a withdrawal saves the premieres only if it comes before the festival's fi
 
   made = entered("Bristol", each(:submitted, :selected))
   early = Film { ..sample_film(), entries: [withdrawn(made, "2027-02-28")] }
-  expect lines_under("Enter", report_as_of(each("2027-02-28", "2027-03-01"), festivals, early))
+  expect lines_under("Enter", report_as_of(each("2027-02-28", "2027-03-01"), festivals, [early]))
     == ["2027-05-14  London / Open"]
-  expect report_as_of("2027-03-05", festivals, early) == report_as_of("2027-03-05", festivals)
+  expect report_as_of("2027-03-05", festivals, [early]) == report_as_of("2027-03-05", festivals)
 
   date = each("2027-03-01", "2027-03-04", "2027-03-05")
-  report = report_as_of(date, festivals, Film { ..early, entries: [withdrawn(made, date)] })
+  report = report_as_of(date, festivals, [Film { ..early, entries: [withdrawn(made, date)] }])
   expect report.contains("no   London / Open\n         Bristol has used up the UK premiere\n")
   expect lines_under("Enter", report) == ["nothing, since no category is open to this film"]
   expect lines_under("Withdraw", report) == []
@@ -405,9 +391,9 @@ test "a past showing is a festival's own only with its name, an audience as writ
 
   unlisted = Film { ..sample_film(), entries: [made] }
   listed = Film { ..unlisted, past_showings: [showing(name, date, audience)] }
-  report = report_as_of("2027-05-17", festivals, listed)
+  report = report_as_of("2027-05-17", festivals, [listed])
   expect report.contains("{name} has used up the World premiere")
-  expect (report == report_as_of("2027-05-17", festivals, unlisted))
+  expect (report == report_as_of("2027-05-17", festivals, [unlisted]))
     == (is_its_name and is_its_day and is_its_audience and has_shown)
 }
 
@@ -424,7 +410,7 @@ test "a rejection is the reason in every category, even one that was withdrawn f
     entered("London", :rejected),
   ]
   report =
-    report_as_of("2027-03-01", [london_with_two_categories()], Film { ..sample_film(), entries })
+    report_as_of("2027-03-01", [london_with_two_categories()], [Film { ..sample_film(), entries }])
   expect lines_under("Categories", report) == [
     "no   London / Juniors",
     "       the festival turned it down",
@@ -446,7 +432,7 @@ test "several entries get a festival blamed once, and warned of unless one that 
     (Status.submitted, "2027-05-14", Status.selected, 0),
   )
   entries = [withdrawn(entered("London", status, "Juniors"), date), entered("London", other_status)]
-  report = report_as_of("2027-05-15", festivals, Film { ..sample_film(), entries })
+  report = report_as_of("2027-05-15", festivals, [Film { ..sample_film(), entries }])
   expect report.count("London has used up the UK premiere") == 1
   expect report.count("London has begun, and is taken to have shown the film") == warnings
 }

@@ -1,107 +1,20 @@
 // Whole reports at several points in a season, as the teacher asked for them.
 
-import ./club { Club }
 import ./festivals { Category, Festival }
-import ./films { Film, Maker, RunningTime }
-import ./places { Place }
+import ./films { Film, RunningTime }
 import ./record { ProgressError }
-import ./report
-import ./samples { day, entered, festival_in, withdrawn }
-import ./showings { Showing }
-
-fn london_young_reels() -> Festival {
-  Festival {
-    ..festival_in("London", "2027-05-14", "2027-05-16", ["UK"]),
-    name: "London Young Reels",
-    deadline: day("2027-03-01"),
-    categories: [
-      Category { name: "Under 12s", max_age: 11, max_time: RunningTime { seconds: 300 } },
-    ],
-  }
-}
-
-fn leeds_clay_day() -> Festival {
-  Festival {
-    ..festival_in("Leeds", "2027-03-20", "2027-03-20"),
-    name: "Leeds Clay Day",
-    deadline: day("2027-02-15"),
-    ages_on: day("2026-08-31"),
-    categories: [Category { name: "Primary", max_age: 11 }],
-  }
-}
-
-fn zagreb_junior() -> Festival {
-  Festival {
-    ..festival_in("Zagreb", "2027-09-08", "2027-09-12", ["Zagreb"]),
-    name: "Zagreb Junior",
-    deadline: day("2027-06-30"),
-    audiences: [:screening("Zagreb"), :online_in(["Europe"])],
-    ages_on: day("2027-09-01"),
-    categories: [
-      Category { name: "First Look", premiere_in: ["World"] },
-      Category { name: "Panorama" },
-    ],
-  }
-}
-
-fn berlin_shorts() -> Festival {
-  Festival {
-    ..festival_in("Berlin", "2027-10-02", "2027-10-03"),
-    name: "Berlin Shorts",
-    categories: [Category { name: "New", premiere_in: ["Europe"] }, Category { name: "Open" }],
-  }
-}
-
-fn snail() -> Film {
-  Film {
-    title: "The Snail Race",
-    running_time: RunningTime { seconds: 270 },
-    makers: [Maker { name: "Ada", born: day("2015-06-15") }],
-    adult_jobs: [],
-    past_showings: [],
-  }
-}
-
-fn library_evening() -> Showing {
-  Showing { name: "Library evening", date: day("2027-04-10"), audience: :screening("Bristol") }
-}
-
-// It has no postings, and needs no premiere of its own.
-fn zagreb_in_cinemas() -> Festival {
-  Festival { ..zagreb_junior(), audiences: [:screening("Zagreb")], premiere_in: [] }
-}
-
-fn report_as_of(today: Str?, festivals: [Festival], films: [Film]) -> Text {
-  places = [Place { name: "Europe" }]
-    + ["UK", "Zagreb", "Berlin"].map(name => Place { name, within: ["Europe"] })
-    + ["Bristol", "London", "Leeds"].map(name => Place { name, within: ["UK"] })
-  report.for_club(Club { today: today.map(day), places, jobs: [], festivals, films })
-}
+import ./report_tests/helpers { berlin_shorts, leeds_clay_day, library_evening, london_young_reels }
+import ./report_tests/helpers { report_as_of, showing, snail, zagreb_in_cinemas, zagreb_junior }
+import ./samples { day, entered, withdrawn }
 
 test "an entry that's been made is kept, and a closed festival isn't offered to another film" {
   films = [
     Film {
       ..snail(),
-      planned_showings: [
-        Showing {
-          name: "Library evening",
-          date: day("2027-04-10"),
-          audience: :screening("Bristol"),
-        },
-      ],
+      planned_showings: [library_evening()],
       entries: [entered("Leeds Clay Day", :submitted, "Primary")],
     },
-    Film {
-      ..snail(),
-      title: "Moon Cheese",
-      planned_showings: [
-        Showing {
-          name: "Library evening",
-          date: day("2027-04-10"),
-          audience: :screening("Bristol"),
-        },
-      ],
-    },
+    Film { ..snail(), title: "Moon Cheese", planned_showings: [library_evening()] },
   ]
 
   expect report_as_of("2027-03-01", [london_young_reels(), leeds_clay_day()], films) == """
@@ -150,13 +63,7 @@ test "a rejection releases a showing, and a festival that's over isn't listed" {
   films = [
     Film {
       ..snail(),
-      planned_showings: [
-        Showing {
-          name: "Library evening",
-          date: day("2027-04-10"),
-          audience: :screening("Bristol"),
-        },
-      ],
+      planned_showings: [library_evening()],
       entries: [
         entered("London Young Reels", :rejected, "Under 12s"),
         entered("Leeds Clay Day", :rejected, "Primary"),
@@ -165,13 +72,7 @@ test "a rejection releases a showing, and a festival that's over isn't listed" {
     Film {
       ..snail(),
       title: "Moon Cheese",
-      planned_showings: [
-        Showing {
-          name: "Library evening",
-          date: day("2027-04-10"),
-          audience: :screening("Bristol"),
-        },
-      ],
+      planned_showings: [library_evening()],
       entries: [entered("London Young Reels", :selected, "Under 12s")],
     },
     Film { ..snail(), title: "Long Worm", running_time: RunningTime { seconds: 370 } },
@@ -227,7 +128,7 @@ test "a rejection releases a showing, and a festival that's over isn't listed" {
 test "a selected entry comes before submitted ones, and another category replaces one" {
   film = Film {
     ..snail(),
-    planned_showings: [Showing { name: "Video site", date: day("2027-06-01"), audience: :online }],
+    planned_showings: [showing("Video site", "2027-06-01", :online)],
     entries: [
       entered("Zagreb Junior", :submitted, "First Look"),
       entered("London Young Reels", :submitted, "Under 12s"),
@@ -277,9 +178,7 @@ test "a selected entry comes before submitted ones, and another category replace
 test "festivals that are over have used up their premieres" {
   film = Film {
     ..snail(),
-    past_showings: [
-      Showing { name: "School fair", date: day("2027-05-17"), audience: :screening("Bristol") },
-    ],
+    past_showings: [showing("School fair", "2027-05-17", :screening("Bristol"))],
     entries: [
       entered("Leeds Clay Day", :submitted, "Primary"),
       entered("London Young Reels", :selected, "Under 12s"),
@@ -312,7 +211,7 @@ test "festivals that are over have used up their premieres" {
 test "a festival that's running spoils other entries, and its own is kept" {
   film = Film {
     ..snail(),
-    planned_showings: [Showing { name: "Video site", date: day("2027-09-08"), audience: :online }],
+    planned_showings: [showing("Video site", "2027-09-08", :online)],
     entries: [
       entered("Berlin Shorts", :selected, "New"),
       entered("Zagreb Junior", :submitted, "First Look"),
@@ -371,10 +270,7 @@ test "an entry in another festival's category is refused" {
 }
 
 test "a past showing after today is refused" {
-  film = Film {
-    ..snail(),
-    past_showings: [Showing { name: "Spring fair", date: day("2027-03-02"), audience: :private }],
-  }
+  film = Film { ..snail(), past_showings: [showing("Spring fair", "2027-03-02", :private)] }
 
   expect report_as_of(
     "2027-03-01",
@@ -657,9 +553,7 @@ test "a standing entry that the film isn't eligible for is still asked about, in
 fn shown_by_london_in(place: Str) -> Film {
   Film {
     ..snail(),
-    past_showings: [
-      Showing { name: "London Young Reels", date: day("2027-05-14"), audience: :screening(place) },
-    ],
+    past_showings: [showing("London Young Reels", "2027-05-14", :screening(place))],
     entries: [entered("London Young Reels", :selected, "Under 12s")],
   }
 }
