@@ -30,6 +30,10 @@ pub fn showing(name: Str, date: Str, audience: Audience) -> Showing {
   Showing { name, date: day(date), audience }
 }
 
+pub fn london_with_two_categories() -> Festival {
+  Festival { ..london(), categories: [Category { name: "Juniors" }, Category { name: "Open" }] }
+}
+
 // The rest make up a season like the one in examples/club.json, for tests of whole reports.
 
 pub fn london_young_reels() -> Festival {
