@@ -78,6 +78,15 @@ test "a wrong or repeated name is explained, and nothing is advised" with scenar
   })
 }
 
+test "a circle of regions is blamed on the first place that's in it or within it" with scenarios {
+  circle = `{"name": "Bath", "within": ["Somerset"]}, {"name": "Somerset", "within": ["Wessex"]}, `
+    + `{"name": "Wessex", "within": ["Somerset"]},`
+  with_tool(() => {
+    expect run_edited(`{"name": "Europe"},`, `{"name": "Europe"}, ` + circle)
+      == refused(`the regions around "Bath" contain each other in a circle`)
+  })
+}
+
 test "a deadline has to be before the first day, and needs today even with no films"
     with scenarios {
   with_tool(() => {

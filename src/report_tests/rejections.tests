@@ -105,3 +105,52 @@ test "a rejection releases a showing, and a festival that's over isn't listed" {
 
     """
 }
+
+test "a rejection undoes a showing only once no other entry was standing on the first day" {
+  festivals = [
+    Festival {
+      ..festival_in("Leeds", "2027-03-20", "2027-03-21"),
+      name: "Leeds Clay Day",
+      categories: [Category { name: "Primary" }, Category { name: "Open" }],
+    },
+    Festival { ..london_young_reels(), deadline: none },
+  ]
+
+  late = withdrawn(entered("Leeds Clay Day", :submitted, "Primary"), "2027-03-20")
+  rejected = entered("Leeds Clay Day", :rejected)
+  films = [
+    Film { ..snail(), entries: [late, rejected] },
+    Film { ..snail(), title: "Moon Cheese", entries: [rejected] },
+  ]
+
+  expect report_as_of("2027-03-21", festivals, films) == """
+    == The Snail Race (4:30) ==
+
+    Bring up to date:
+      Leeds Clay Day has begun, and is taken to have shown the film
+
+    Categories:
+      no   Leeds Clay Day / Primary
+             the festival turned it down
+      no   Leeds Clay Day / Open
+             the festival turned it down
+      no   London Young Reels / Under 12s
+             Leeds Clay Day has used up the UK premiere
+
+    Enter:
+      nothing, since no category is open to this film
+
+    == Moon Cheese (4:30) ==
+
+    Categories:
+      no   Leeds Clay Day / Primary
+             the festival turned it down
+      no   Leeds Clay Day / Open
+             the festival turned it down
+      yes  London Young Reels / Under 12s
+
+    Enter:
+      2027-05-14  London Young Reels / Under 12s
+
+    """
+}

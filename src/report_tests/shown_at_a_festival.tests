@@ -2,7 +2,7 @@
 
 import ../festivals { Category, Festival }
 import ../films { Film, Status }
-import ../samples { entered, festival_in, sample_film, withdrawn }
+import ../samples { day, entered, festival_in, sample_film, withdrawn }
 import ./helpers {
   berlin_shorts, leeds_clay_day, lines_under, london_with_two_categories, london_young_reels,
   report_as_of, showing, snail, zagreb_junior,
@@ -205,4 +205,48 @@ test "a selected entry that's withdrawn on the first day was shown, and needs no
       nothing, since no category is open to this film
 
     """
+}
+
+test "last year's festival, under a name of its own, counts against next year's" {
+  festivals = [
+    Festival { ..london_young_reels(), deadline: none },
+    Festival { ..leeds_clay_day(), name: "Leeds Clay Day 2027", deadline: none },
+    Festival {
+      ..festival_in("Leeds", "2028-03-20", "2028-03-20"),
+      name: "Leeds Clay Day 2028",
+      deadline: day("2028-02-15"),
+      ages_on: day("2027-08-31"),
+      categories: [Category { name: "New", premiere_in: ["Leeds"] }, Category { name: "Primary" }],
+    },
+  ]
+
+  film = Film { ..snail(), entries: [entered("Leeds Clay Day 2027", :selected, "Primary")] }
+
+  expect report_as_of("2027-04-01", festivals, [film]) == """
+    == The Snail Race (4:30) ==
+
+    Categories:
+      no   London Young Reels / Under 12s
+             Leeds Clay Day 2027 has used up the UK premiere
+      no   Leeds Clay Day 2028 / New
+             Leeds Clay Day 2027 has used up the Leeds premiere
+      yes  Leeds Clay Day 2028 / Primary
+
+    Enter:
+      2028-03-20  Leeds Clay Day 2028 / Primary (by 2028-02-15)
+
+    """
+}
+
+test "two clashing festivals that begin together are both withdrawn from, once they've begun" {
+  festivals =
+    ["London", "Leeds"].map(place => festival_in(place, "2027-05-14", "2027-05-16", ["UK"]))
+  film = Film { ..snail(), entries: [entered("London", :selected), entered("Leeds", :selected)] }
+
+  expect lines_under("Withdraw", report_as_of("2027-05-13", festivals, [film]))
+    == ["Leeds / Open, which would spoil London / Open"]
+  expect lines_under("Withdraw", report_as_of("2027-05-14", festivals, [film])) == [
+    "London / Open, which the film isn't eligible for",
+    "Leeds / Open, which the film isn't eligible for",
+  ]
 }
