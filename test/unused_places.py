@@ -1,12 +1,8 @@
 #!/usr/bin/env python3
-# Runs the built program on a club's films, with a list of places that's taken from a gazetteer.
-import datetime, json, os, resource, subprocess
+# Times the advice on many films and festivals, which places that nothing mentions mustn't slow.
+from program import advise, day
 
 countries = 200
-
-
-def day(number):
-    return str(datetime.date(2027, 1, 1) + datetime.timedelta(days=number))
 
 
 def town(number):
@@ -50,15 +46,6 @@ def club(towns, festivals, films, audience):
     }
 
 
-# Returns the report and the processor time that it took, which a busy machine hardly changes.
-def advise(club):
-    before = resource.getrusage(resource.RUSAGE_CHILDREN).ru_utime
-    report = subprocess.run(
-        [os.environ["PROGRAM"]], input=json.dumps(club), stdout=subprocess.PIPE, text=True, check=True
-    ).stdout
-    return report, resource.getrusage(resource.RUSAGE_CHILDREN).ru_utime - before
-
-
 def screened(number):
     return {"screening": town(number)}
 
@@ -73,13 +60,13 @@ def streamed(number):
 
 # Towns that no showing or rule mentions change nothing, and cost no more than reading them does.
 for audience in [screened, toured, streamed]:
-    short_report, short_seconds = advise(club(towns=200, festivals=100, films=40, audience=audience))
-    report, seconds = advise(club(towns=5000, festivals=100, films=40, audience=audience))
-    assert report == short_report, audience.__name__
-    assert seconds < 3 * short_seconds + 1, (
-        f"{audience.__name__}: {short_seconds:.1f} s with 200 towns, {seconds:.1f} s with 5,000"
+    short = advise(club(towns=200, festivals=100, films=40, audience=audience))
+    long = advise(club(towns=5000, festivals=100, films=40, audience=audience))
+    assert long.report == short.report, audience.__name__
+    assert long.seconds < 3 * short.seconds + 1, (
+        f"{audience.__name__}: {short.seconds:.1f} s with 200 towns, {long.seconds:.1f} s with 5,000"
     )
 
-report, seconds = advise(club(towns=5000, festivals=300, films=20, audience=streamed))
-assert report.count("Enter:\n") == 20
-assert seconds < 15, f"20 films took {seconds:.1f} s"
+done = advise(club(towns=5000, festivals=300, films=20, audience=streamed))
+assert done.report.count("Enter:\n") == 20
+assert done.seconds < 15, f"20 films took {done.seconds:.1f} s"
