@@ -1,34 +1,92 @@
 # Film festival eligibility
 
-Checks a children's film against festivals' rules. It finds the categories that the film is
-eligible for, shows which screenings, postings and festivals would spoil a premiere somewhere else,
-recommends entries that can all go ahead, and says which planned showings should wait. Given
-today's date and the entries that you've made, it follows each film through the season.
+This program helps a teacher to enter a club's films in youth festivals. Many festivals want a
+*premiere*, which means that the film has never been shown publicly in some area, so one screening
+or online posting can spoil an entry somewhere else. You describe the festivals and the films in one
+file. The program tells you which categories each film is eligible for, which entries can all go
+ahead together, and which planned showings should wait. It's a library with a small command.
+
+## Running it
+Build the command, and give it a file:
 
     stet build
-    tmp/main examples/club.json
+    tmp/main examples/small_club.json
 
-Part of what that prints (examples/club.txt has all of it):
+Here is that file. Today is 10 February, London has selected the film, and the teacher withdrew it
+from Leeds on 1 February.
 
-    Enter:
-      2027-05-14  London Young Reels / Under 12s
-      2027-09-08  Zagreb Junior / Panorama
+```json
+{
+  "today": "2027-02-10",
+  "places": [
+    {"name": "UK"},
+    {"name": "London", "within": ["UK"]},
+    {"name": "Leeds", "within": ["UK"]}
+  ],
+  "jobs": ["animation", "editing"],
+  "festivals": [
+    {"name": "London Young Reels", "first_day": "2027-05-14", "last_day": "2027-05-16",
+     "audiences": [{"screening": "London"}], "ages_on": "2027-01-01", "premiere_in": ["UK"],
+     "categories": [{"name": "Under 12s", "max_age": 11, "adults_may_do": {"only": ["editing"]}}]},
+    {"name": "Leeds Clay Day", "first_day": "2027-03-20", "last_day": "2027-03-20",
+     "audiences": [{"screening": "Leeds"}], "ages_on": "2026-08-31",
+     "categories": [{"name": "Primary", "max_time": "5:00"}]},
+    {"name": "Web Shorts", "deadline": "2027-06-30",
+     "first_day": "2027-09-01", "last_day": "2027-09-30",
+     "audiences": ["online"], "ages_on": "2027-09-01", "categories": [{"name": "Open"}]}
+  ],
+  "films": [
+    {
+      "title": "The Snail Race",
+      "running_time": "4:30",
+      "makers": [{"name": "Ada", "born": "2015-06-15"}],
+      "adult_jobs": ["editing"],
+      "past_showings": [],
+      "planned_showings": [{"name": "Video site", "date": "2027-04-01", "audience": "online"}],
+      "entries": [
+        {"festival": "London Young Reels", "category": "Under 12s", "status": "selected"},
+        {"festival": "Leeds Clay Day", "category": "Primary", "status": "submitted",
+         "withdrawn_on": "2027-02-01"}
+      ]
+    }
+  ]
+}
+```
 
-    Leave out:
-      Leeds Clay Day / Primary, which would spoil London Young Reels / Under 12s
-      Zagreb Junior / First Look, which London Young Reels would spoil
+The command prints this report:
 
-    Planned showings:
-      Parents' link can go ahead on 2027-01-20
-      Library evening should wait until after London Young Reels ends on 2027-05-16
-      Video site should wait until after Zagreb Junior ends on 2027-09-12
+```
+== The Snail Race (4:30) ==
 
-With no file, it reads standard input. It exits with 1 for a mistake in the file, 2 for a wrong
-option or a file that can't be read, and 3 if the report couldn't be written.
+Categories:
+  yes  London Young Reels / Under 12s
+  no   Leeds Clay Day / Primary
+         it was withdrawn on 2027-02-01
+  yes  Web Shorts / Open
+
+Clashes:
+  Video site on 2027-04-01 would spoil
+    London Young Reels / Under 12s, which needs the UK premiere and ends on 2027-05-16
+
+Keep:
+  2027-05-14  London Young Reels / Under 12s (selected)
+
+Enter:
+  2027-09-01  Web Shorts / Open (by 2027-06-30)
+
+Planned showings:
+  Video site should wait until after London Young Reels ends on 2027-05-16
+```
+
+examples/club.json is a larger example, from before any entries were made, and examples/club.txt is
+its report.
+
+With no file, the command reads standard input. It exits with 1 for a mistake in the file, 2 for a
+wrong option or a file that can't be read, and 3 if the report couldn't be written.
 
 ## The file
-Start from a copy of examples/club.json. It has four lists, and `today`?, a date. Fields marked ?
-can be left out.
+Start from a copy of either example. The file has four lists, and it may also give the date as
+`today`. A field that's marked with ? here can be left out.
 
 | List | Each item has |
 |-|-|
@@ -73,7 +131,7 @@ Set `today` each time, since no clock is read. Without it, no festival is ever c
 - Each festival that's taken to have shown the film is listed under `Bring up to date`, unless an
   entry that was standing as it began is selected. **To clear that line, mark the entry selected**
   or, if the film was never shown, rejected with no `withdrawn_on`. Only one entry at a festival can
-  be rejected, so then delete any other that was standing as it began.
+  be rejected, so if two were standing as it began, reject one and delete the other.
 - You needn't add a festival's own screening to `past_showings`. If you do, it changes nothing, so
   long as the festival is taken to have shown the film, and the showing has **the festival's exact
   name, one of its `audiences` as written, and a date from its first day to its last.** Any other
@@ -87,12 +145,26 @@ Set `today` each time, since no clock is read. Without it, no festival is ever c
 - When a planned showing has happened, move it to `past_showings`. One that's dated before `today`
   is taken not to have happened, and to be planned for `today`.
 
+Two limits are easy to run into:
+- **List each year's festival under its own name,** such as "Leeds Clay Day 2028". If you give last
+  year's festival new dates instead, the program forgets that it showed the film.
+- **Settle a clash before the first day.** Once two clashing festivals have begun together, each is
+  taken to have shown the film, so both can be under `Withdraw`.
+
+## The report
+Each film has these sections, and one with nothing to say is left out.
+
 | Section | What it lists |
 |-|-|
 | `Bring up to date` | Festivals that are taken to have shown the film but haven't selected it, and planned showings whose day has gone by |
+| `Give a more exact place` | Screenings whose place is only partly in an area whose premiere an eligible category needs |
+| `Categories` | A "yes" or a "no" for each category, in the file's order, with the reasons for a "no" |
+| `Clashes` | The eligible categories that each planned showing or festival would spoil |
 | `Withdraw` | Standing entries that the film isn't eligible for, or that clash with one that's kept. Once you've withdrawn one, give it a `withdrawn_on` |
 | `Keep` | The other standing entries, until their festivals are over. Showings wait for these too |
 | `Enter` | New entries, with their deadlines |
+| `Leave out` | Eligible categories that you shouldn't enter, each with the entry that it clashes with. One isn't listed if an earlier choice took its festival |
+| `Planned showings` | Whether each can go ahead, or which festival it should wait for |
 
 NOTES.md has the finer points, such as festivals that overlap.
 
@@ -104,102 +176,71 @@ In another project, run `stet add DIR club/eligibility`, where DIR is this folde
 returns an `Advice`, which has all that the report prints, as data. eligibility.stet lists the
 types, and examples/mid_season.stet is a whole program. The library reads no files and no clock.
 
-- `advice.actions` says what to withdraw, keep, enter and leave out. `advice.recommendation.entries`
-  has the kept entries and the new ones together.
-- Ask `verdict.is_eligible()`. A closed festival, a rejection or a withdrawal is the verdict's
-  `barrier`, and isn't among its `refusals`.
-- A `Submission` with a `withdrawn_on` gets the barrier `:withdrawn(date)`, unless its festival
-  rejected the film. It fails with `:not_yet_withdrawn` if that's after today. An older program that
-  matches on every `Barrier` or every `ProgressError` has to add that case.
-- `advise(film)` is the same with no date, as in examples/what_if.stet. It fails only for a wrong
-  name, and panics if it's given a deadline or an entry.
+- Use `advice.actions` for what to withdraw, keep, enter and leave out. `advice.recommendation` is
+  the same choice without regard to what you've entered, so its `entries` has the kept entries and
+  the new ones together, and its `left_out` includes those to withdraw for a clash.
+- An `Entry` is a category of a festival, and an entry that you've made is a `Submission`. A
+  `Withdrawal` is advice to withdraw, and you record one in the submission's `withdrawn_on`.
+- Ask `verdict.is_eligible()` whether a category is a "yes". A closed festival, a rejection or a
+  withdrawal is the verdict's `barrier`, and isn't among its `refusals`.
+- `advise(film)` gives the same advice with no date, as in examples/what_if.stet. It fails only for
+  a wrong name, and panics if it's given a deadline or an entry.
 
 ## What's proved and what's tested
-Proved, about the library's `Atlas`, `Season` and `Advice`:
-- **Names.** A season or a film is refused exactly when it mentions a place or a job that isn't
-  listed, or repeats the name of a job, a festival or one festival's category. A list of places is
-  refused if a region in it isn't listed, or if regions contain each other in a circle.
-- **Dates and entries.** `advise_on` also refuses these, and nothing else: a deadline or an entry
-  without `today`, a past showing or a withdrawal after `today`, an entry in a category that isn't
-  listed, a second entry in one category, and two at one festival that aren't withdrawn.
-- **Places.** An atlas has the listed places, the world and no others. A place is in itself, the
-  world and whatever contains a region that it's listed within, and in nothing else. A screening
-  counts in just those regions, an unrestricted posting everywhere, a restricted one in each area
-  that shares a listed place with its regions, and a private showing nowhere.
-- **Verdicts.** Every category gets a verdict, in the file's order, unless its festival is over.
-  It's "yes" exactly when the category isn't barred, and the film meets its rules on running time,
-  adults' jobs, premieres, and ages on that festival's reference date. A category is *barred* only
-  if its festival has closed or rejected the film, or you've withdrawn from it. It's never barred
-  while you have a standing entry in it.
-- **Reasons.** Every broken rule is given, and each reason is true, with the right names, ages and
-  limits. A past showing, or a festival that has shown the film, is blamed for one of the premieres
-  that it used up.
-- **Clashes.** Each planned showing, and each festival that may yet show the film, is listed with
-  exactly the eligible entries that it would spoil, and no other festival is. A festival *may yet
-  show the film* if the film could enter it, or if it isn't over and has a standing entry. The area
-  that's named is one whose premiere the entry needs, and in which that showing counts.
-- **Recommended entries** are those to keep and those to enter. They're eligible, are at different
-  festivals, and never disqualify each other. There's at least one if any category is a "yes".
-- **Entries that are passed over.** An eligible entry gives way only to a recommended one that's
-  ahead of it in the order of choosing, and that clashes with it or is at the same festival. Unless
-  another category there was taken, it's listed to leave out or to withdraw. The advice names a
-  recommended entry that it clashes with, and says rightly which would spoil the other.
-- **The order of choosing** is selected, submitted, then new, each in the file's order. Telling
-  whether your standing entry is selected or submitted is only tested.
-- **Entries that you've made.** Until its festival is over, a standing entry is listed to keep or to
-  withdraw. You're told to withdraw only if the film breaks one of its rules, or for another
-  standing entry that's kept. A new entry is never at a festival that has closed or rejected the
-  film.
-- **Entries that you've withdrawn.** While one is in the file, it's never listed to keep, withdraw
-  or enter, and no showing waits for it. Its category is barred, with the date that you gave, or as
-  turned down if the festival rejected another entry. Withdrawn entries never stop you adding one
-  that you're told to enter.
-- **A festival that has shown the film** is one that has begun, where an entry was standing as it
-  began, even if you withdrew it later. No other is taken to have. It uses up the premieres of the
-  areas where it was shown, for every other festival. It's listed to bring up to date exactly when
-  no entry that was standing as it began is selected.
-- **A festival's own showing** makes no difference to any of the advice, if you list it among the
-  past ones. It still can't be after `today`. Elsewhere in this list, a past showing is any other.
-- **Waiting.** A planned showing that waits as advised spoils no recommended entry, and would spoil
-  one on each day that it's told to wait. The entry that it waits for is a recommended one.
-- **Vague places.** A more exact place is asked for exactly when a screening's place is partly, and
-  not wholly, in an area whose premiere an eligible entry needs. That covers past showings, planned
-  ones, and the festivals that have shown the film or may yet.
-- **Following the advice loses no premiere** to a past showing, a planned one or another
-  recommended festival. src/safety.stet states this separately, as a check on the rules above.
+You can rely on these, since they're proved of the library's advice for every season and film.
 
-Where the proofs stop:
-- They're about calls that return. That the program doesn't crash or hang is only tested.
+- **Following the advice loses no premiere.** No entry to keep or to enter is spoiled by another of
+  them, by another festival that has shown the film, by a past showing that isn't its festival's
+  own, or by a planned showing that waits as it's told. None is told to wait longer than it has to.
+- **A "yes" means that the film meets every rule** on running time, adults' jobs, premieres, and
+  ages on that festival's own date. A "no" gives each broken rule truly, or else the festival has
+  closed or rejected the film, or you've withdrawn from that category.
+- **You're warned of every clash** that would spoil an eligible category, whether it comes from a
+  planned showing or from a festival that has a standing entry or could take one. You're also told
+  when a screening's place is too vague to be sure, or when a festival is only taken to have shown
+  the film.
+- **Your entries are respected.** Until its festival is over, a standing entry is listed to keep or
+  to withdraw, and it never gives way to a new one. You're never told to enter a festival that has
+  closed or rejected the film, or to do anything about a category that you've withdrawn from.
+- **Nothing is passed over without cause.** An eligible category gives way only to a recommended one
+  that's ahead of it in the order of choosing, and that clashes with it or is at the same festival.
+- **A misspelled place, job, festival or category is refused** wherever the file refers to one.
+
+src/safety.stet leads from each rule in NOTES.md to the claims and proofs that keep it.
+
+The proofs stop here:
 - They know only what's in the file. A vague screening is taken to be outside the area that you're
   asked about, and two regions overlap only if a place is listed in both. If you delete a withdrawn
   entry, you can be told to enter that category again.
+- They're about calls that return. That the program doesn't crash or hang is only tested.
 - They cover the advice from `Season.advise_on` and `advise`. The modules beneath it take names on
   trust.
 
-Checked at run time, whenever such a value is read or made: that a festival doesn't end before it
-starts, that its deadline is before it starts, that no minimum is above its maximum or age limit
-below 0, that a rejected entry isn't withdrawn, and that there's at least one maker, audience,
-category and region for a restricted posting. A file that breaks one of those is refused, and a
-program that builds such a value panics.
+Some rules are checked at run time instead, whenever such a value is read or made. A festival can't
+end before it starts, and its deadline has to be before it starts. No minimum can be above its
+maximum, no age limit below 0, and no rejected entry withdrawn. There has to be at least one maker,
+audience, category and region for a restricted posting. A file that breaks one of those is refused,
+and a program that builds such a value panics.
 
-Only tested:
-- Reading the file, including that a misspelled field or a missing required one is refused. An
-  optional one that you forget, such as `premiere_in` or `within`, goes unnoticed.
-- That a good list of places is accepted and one with a repeated name isn't, and which name an
-  error blames.
-- That a festival is no longer listed from the day after its last.
-- The order of the reasons, and that a festival is blamed only once for a category.
-- That each category of a closed or rejecting festival is marked "no", and not merely not entered.
-- That a festival is listed only once to bring up to date, and which planned showings are listed
-  there and moved to today.
-- The command and its report: the wording, the order of the lines, and that they match the advice.
-- That another project can add the library, that a program from before `advise_on` still works, and
-  that 200,000 towns, in any order, take a few seconds at most.
+These are only tested:
+- The file is read rightly, and a misspelled field or a missing required one is refused. An optional
+  one that you forget, such as `premiere_in` or `within`, goes unnoticed.
+- The report matches the advice, in the right words and the right order.
+- A good list of places is accepted, one with a repeated name isn't, and an error blames the right
+  name.
+- The order of choosing rightly tells a selected entry from a submitted one.
+- A festival is no longer listed from the day after its last. A category that's shut by a closing or
+  a rejection is marked "no", and not merely left unentered.
+- The reasons for a "no" come in order. A festival is blamed only once for a category, and is listed
+  only once to bring up to date.
+- A planned showing whose day has gone by is listed there too, and is moved to today.
+- Another project can add the library and call it.
 
-The advice is also compared with a slow model on generated seasons.
+The tests also compare the advice with a slow model, on generated seasons.
 
-The recommendation follows your order, and needn't be the largest possible set. A film takes under
-a second against 2,000 festivals in 2,000 towns, even with an entry at each. If they all want the
-same premiere, listing the clashes takes up to about 2 seconds and over 1 GB of memory. A list
-of 200,000 towns and their counties adds about half a second and 200 MB. Nesting costs far more: a
-chain of 500 regions, each within the next, takes a second, and one of 1,000 takes over ten.
+## Speed
+A film takes under a second against 2,000 festivals in 2,000 towns, even with an entry at each. If
+they all want the same premiere, listing the clashes takes up to about 2 seconds and over 1 GB of
+memory. A list of 200,000 towns and their counties, in any order, adds about half a second and
+200 MB. Nesting costs far more: a chain of 500 regions, each within the next, takes a second, and
+one of 1,000 takes over ten.

@@ -3,6 +3,8 @@ import server/scenarios { CommandResult, run_command, start_command }
 
 const example: Str = embed "../examples/club.json"
 const example_report: Str = embed "../examples/club.txt"
+const small_example: Str = embed "../examples/small_club.json"
+const readme: Str = embed "../README.md"
 
 fn with_tool(scene: fn()) {
   scenarios.run(main, autostart: false, files: [("club.json", example)], scene)
@@ -38,6 +40,15 @@ test "the example, from a file or from standard input" with scenarios {
   with_tool(() => {
     expect run_command("club.json") == CommandResult { stdout: example_report }
     expect run_command("", input: example) == CommandResult { stdout: example_report }
+  })
+}
+
+test "README.md shows the small example and its report in full" with scenarios {
+  with_tool(() => {
+    expect readme.contains("```json\n{small_example}```\n")
+
+    printed = run_command("", input: small_example).stdout
+    expect readme.contains("prints this report:\n\n```\n{printed}```\n")
   })
 }
 
