@@ -171,8 +171,9 @@ pub fn Season.advise_on(self, film: Film, today: Date?) -> Advice fails NameErro
   check_deadlines(@festivals, today)
   check_record(film, @festivals, today)
 
-  // `judged` is the film without those showings, and is otherwise the same. Only the verdicts and
-  // the doubts look at past showings, so they get `judged`, and everything else gets `film`.
+  // `judged`, which the claims call `as_judged`, is the film without any festival's own showing,
+  // and is otherwise the same. Only the verdicts and the doubts look at past showings, so they get
+  // `judged`, and everything else gets `film`.
   shown_by = @festivals.filter(festival => was_shown_at(film, festival, today))
   judged = without_own_showings(film, shown_by)
 
